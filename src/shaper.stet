@@ -1,0 +1,116 @@
+// Input shapers, which split a move into delayed copies whose ringing cancels.
+import math { pi }
+import ./structure { FrequencyError, Mode }
+
+// The weight of a whole move. Weights are whole millionths, so that they add up exactly.
+pub const whole = 1_000_000
+
+pub type Weight = Int where 0 <= it <= whole
+
+// One copy of the move. Its delay is in controller ticks.
+pub data Impulse { delay: Size, weight: Weight }
+
+pub type Shaper { pub readonly impulses: List<Impulse>, pub readonly longest_delay: Size }
+  claim @impulses.sum(impulse => impulse.weight) == whole
+  claim every impulse in @impulses { impulse.delay <= @longest_delay }
+
+// From the quickest to the most forgiving of a wrong frequency.
+pub table Kind | label: Str {
+  zv           | "ZV"
+  zvd          | "ZVD"
+  ei           | "EI"
+  zvdd         | "ZVDD"
+}
+
+// The sizes of the copies for an undamped mode, which come half a period apart.
+fn Kind.pattern(self, frequency_error: FrequencyError) -> List<F64> {
+  match self {
+    :zv => [1.0, 1.0]
+    :zvd => [1.0, 2.0, 1.0]
+    :zvdd => [1.0, 3.0, 3.0, 1.0]
+    :ei => {
+      // EI leaves some ringing at the measured frequency to leave less on either side. This much
+      // makes it the same in the middle of the error band as at its edges.
+      zvd_leaves = (pi / 2.0 * frequency_error).sin().powi(2)
+      leaves = zvd_leaves / (2.0 - zvd_leaves)
+      [1.0 + leaves, 2.0 * (1.0 - leaves), 1.0 + leaves]
+    }
+  }
+}
+
+// A shaper to try: `cancel` applies its kind to that many of an axis's strongest modes.
+pub type Design = unshaped | cancel(kind: Kind, mode_count: Size)
+
+pub fn Design.name(self) -> Text {
+  match self {
+    :unshaped => "none"
+    :cancel(kind, mode_count) => "{kind.label}-{mode_count}"
+  }
+}
+
+// Every design for up to this many modes, simplest first.
+pub fn designs(most_modes: Size) -> List<Design> {
+  var all: List<Design> = [:unshaped]
+  for mode_count in 1..=most_modes {
+    for kind in Kind.all { all.push(:cancel(kind, mode_count)) }
+  }
+
+  all
+}
+
+pub fn Design.tune(self, modes: [Mode], frequency_error: FrequencyError, tick_hz: Int) -> Shaper {
+  var shares = Map<Int, F64>()
+  shares[0] = 1.0
+
+  if self is :cancel(kind, mode_count) {
+    ringing = modes.filter(mode => mode.strength() > 0.0).sorted_by(mode => -mode.strength())
+    for mode in ringing.first_items(mode_count) {
+      shares = split_each(shares, kind.pattern(frequency_error), mode, tick_hz)
+    }
+  }
+
+  round_weights(shares)
+}
+
+// Splits every copy in `shares`, which is keyed by delay, into copies that cancel `mode`.
+fn split_each(shares: Map<Int, F64>, pattern: [F64], mode: Mode, tick_hz: Int) -> Map<Int, F64> {
+  var split = Map<Int, F64>()
+  for half_periods, size in pattern {
+    seconds = F64(half_periods) / (2.0 * mode.ringing_hz())
+
+    // A later copy is smaller, to match ringing that has had time to decay.
+    factor = size * (-mode.decay_rate() * seconds).exp()
+    if factor * F64(whole) < 0.5 { continue }
+
+    ticks = (seconds * F64(tick_hz)).round().to_int() else panic("a half period fits in an Int")
+    for delay, share in shares { split.get_or_insert(delay + ticks, 0.0) += share * factor }
+  }
+
+  total = split.values().sum()
+  for _, edit share in split { share /= total }
+  split
+}
+
+// Rounds the running total and not each share, so that the errors don't pile up.
+fn round_weights(shares: Map<Int, F64>) -> Shaper {
+  by_delay = shares.entry_list().sorted_by(entry => entry.key)
+  last = by_delay.last() else panic("the undelayed copy is always there")
+
+  var impulses = List<Impulse>(), longest_delay: Size = 0, given = 0, running = 0.0
+  for entry in by_delay[..by_delay.size - 1] {
+    running += entry.value
+    due = (running * F64(whole)).round().to_int(given, whole) else panic("the shares add up to 1")
+    if due == given { continue }
+
+    impulses.push(Impulse { delay: entry.key, weight: due - given })
+    longest_delay = max(longest_delay, entry.key)
+    given = due
+  }
+
+  if given < whole {
+    impulses.push(Impulse { delay: last.key, weight: whole - given })
+    longest_delay = max(longest_delay, last.key)
+  }
+
+  Shaper { impulses, longest_delay }
+}

@@ -1,0 +1,81 @@
+fn Shaper.pairs(self) -> List<(Int, Int)> {
+  @impulses.map(each => (Int(each.delay), Int(each.weight)))
+}
+
+// The textbook measure: the ringing that's left, as a fraction of an unshaped move's.
+fn Shaper.leaves(self, hz: F64, damping: F64, tick_hz: Int) -> F64 {
+  omega = 2.0 * pi * hz
+  var c = 0.0, s = 0.0
+  for impulse in @impulses {
+    ago = F64(@longest_delay - impulse.delay) / F64(tick_hz)
+    size = F64(impulse.weight) / 1e6 * (-damping * omega * ago).exp()
+    c += size * (omega * (1.0 - damping * damping).sqrt() * ago).cos()
+    s += size * (omega * (1.0 - damping * damping).sqrt() * ago).sin()
+  }
+
+  c.hypot(s)
+}
+
+const two_hz = Mode { frequency_hz: 2.0, damping_ratio: 0.0 }
+
+test "the textbook shapers for an undamped mode" {
+  expect Design.unshaped.tune([two_hz], 0.05, 100).pairs() == [(0, 1_000_000)]
+  expect Design.cancel(:zv, 1).tune([two_hz], 0.05, 100).pairs() == [(0, 500_000), (25, 500_000)]
+  expect Design.cancel(:zvd, 1).tune([two_hz], 0.05, 100).pairs()
+    == [(0, 250_000), (25, 500_000), (50, 250_000)]
+}
+
+test "each delay is rounded to its own nearest tick" {
+  shaper = Design.cancel(:zvdd, 1).tune([Mode { ..two_hz, frequency_hz: 3.0 }], 0.05, 20)
+  expect shaper.pairs() == [(0, 125_000), (3, 375_000), (7, 375_000), (10, 125_000)]
+}
+
+test "every kind cancels two damped modes at once" {
+  damping = each(0.0, 0.02, 0.3)
+  modes = [2.1, 5.3].map(hz => Mode { frequency_hz: hz, damping_ratio: damping })
+  shaper = Design.cancel(each(Kind.all), 2).tune(modes, 0.0, 1_000_000)
+  for mode in modes {
+    expect shaper.leaves(mode.frequency_hz, damping, 1_000_000) < 2e-5
+  }
+}
+
+test "each kind leaves less than the one before, over the error band" {
+  worst = Kind.all.map(kind => {
+    shaper = Design.cancel(kind, 1).tune([two_hz], 0.05, 1000)
+    List.filled_by(21, step => shaper.leaves(1.9 + F64(step) / 100.0, 0.0, 1000)).max() else 1.0
+  })
+
+  for at, expected in [0.0785, 0.0062, 0.0031, 0.0005] { expect worst[at].is_near(expected, 1e-4) }
+}
+
+test "the strongest mode is cancelled first, and one that moves nothing never is" {
+  modes = [
+    Mode { frequency_hz: 1.0, damping_ratio: 0.0, coupling: 0.0 },
+    Mode { frequency_hz: 2.0, damping_ratio: 0.0, coupling: 0.01 },
+    Mode { frequency_hz: 5.0, damping_ratio: 0.0, coupling: -1.0 },
+  ]
+
+  expect Design.cancel(:zv, 1).tune(modes, 0.05, 100).longest_delay == 10
+  expect Design.cancel(:zv, 3).tune(modes, 0.05, 100).longest_delay == 35
+}
+
+test "a mode that's too damped to ring adds no delay" {
+  modes = [Mode { frequency_hz: 0.001, damping_ratio: 0.9999999999999999 }]
+  expect Design.cancel(each(Kind.all), 1).tune(modes, 0.05, 1_000_000).pairs() == [(0, 1_000_000)]
+}
+
+test "any modes give copies in order, the last of them at the longest delay" (
+  kind: Kind,
+  modes: [Mode; 3],
+  frequency_error: FrequencyError,
+) {
+  shaper = Design.cancel(kind, 3).tune(modes, frequency_error, 1000)
+  expect shaper.pairs().is_sorted()
+  expect shaper.impulses.last()?.delay == shaper.longest_delay
+}
+
+test "the designs are named by kind and mode count" {
+  expect designs(0).map(design => design.name()) == ["none"]
+  expect designs(2).map(design => design.name()).join(" ")
+    == "none ZV-1 ZVD-1 EI-1 ZVDD-1 ZV-2 ZVD-2 EI-2 ZVDD-2"
+}
