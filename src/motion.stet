@@ -1,0 +1,151 @@
+// One axis's move, and the encoder count that it commands at each tick under a shaper.
+import ./curve { Curve }
+import ./shaper { Impulse, Shaper, whole }
+import ./travel { Angle, Count, Degrees, Travel, turn }
+
+part proofs/motion
+
+// The most ticks in one move. A longer curve's heights could overflow.
+pub const max_ticks = 5_000_000
+
+pub type TickRate = Int where 1 <= it <= 1_000_000
+pub type Rate = Degrees where it > 0
+
+pub data TooLong {}
+
+// What an axis's motor and controller can do.
+pub data Drive {
+  travel: Travel,
+  tick_hz: TickRate,
+  max_speed: Rate,         // degrees per second
+  max_acceleration: Rate,  // degrees per second squared
+  ramp_ticks: Size,        // how long the acceleration takes to build up
+} where ramp_ticks >= 1
+
+// Whether `counts / scale` counts per tick is within the speed limit.
+pub spec fn Drive.allows_speed(self, counts: Int, scale: Int) -> Bool {
+  counts.abs() * turn * @tick_hz <= @max_speed.units * @travel.counts_per_turn * scale
+}
+
+// Whether `counts / scale` counts per tick squared is within the acceleration limit.
+pub spec fn Drive.allows_acceleration(self, counts: Int, scale: Int) -> Bool {
+  counts.abs() * turn * @tick_hz * @tick_hz
+    <= @max_acceleration.units * @travel.counts_per_turn * scale
+}
+
+fn ceil_div(amount: i128, divisor: i128) -> i128 { (amount + divisor - 1) / divisor }
+
+// Returns the widths of the two moving averages that make the quickest move over `distance` counts.
+// It peaks at distance / long counts per tick, and at distance / (long × short) per tick squared.
+fn Drive.widths(self, distance: Size) -> (Int, Int) {
+  claim if succeeds {
+    (long, short) = result
+    long >= 1
+      and short >= 1
+      and @allows_speed(distance, long)
+      and @allows_acceleration(distance, long * short)
+  }
+
+  per_second = i128(distance) * turn * @tick_hz
+  least_long = ceil_div(per_second, i128(@max_speed.units) * @travel.counts_per_turn)
+  least_product =
+    ceil_div(per_second * @tick_hz, i128(@max_acceleration.units) * @travel.counts_per_turn)
+  if least_long > max_ticks or least_product > max_ticks * max_ticks { fail TooLong {} }
+
+  product = max(Int(least_product), 1)
+  long = max(Int(least_long), product.isqrt())
+  (long, product.ceil_div(long))
+}
+
+pub type Motion {
+  pub readonly drive: Drive,
+  pub readonly start: Count,
+  pub readonly target: Count,
+  curve: Curve,
+}
+  claim @drive.travel.allows_count(@start) and @drive.travel.allows_count(@target)
+  claim @drive.allows_speed((@target - @start) * @curve.max_rise, @curve.top)
+  claim @drive.allows_acceleration((@target - @start) * @curve.max_bend, @curve.top)
+
+pub fn Motion.new(drive: Drive, from: Angle, to: Angle) -> Motion {
+  require drive.travel.allows(from), drive.travel.allows(to)
+
+  claim if succeeds {
+    result.drive == drive
+      and result.start == drive.travel.count_at(from)
+      and result.target == drive.travel.count_at(to)
+  }
+
+  (start, target) = (drive.travel.count_at(from), drive.travel.count_at(to))
+  (long, short) = drive.widths((target - start).abs())
+  if long + short + drive.ramp_ticks > max_ticks { fail TooLong {} }
+
+  curve = Curve.jump().smoothed(long).smoothed(short).smoothed(drive.ramp_ticks)
+  prove curve.top == long * short * drive.ramp_ticks
+  prove curve.max_rise <= short * drive.ramp_ticks and curve.max_bend <= drive.ramp_ticks
+  proof scaled_bounds(long, 0, curve.max_rise, short * drive.ramp_ticks)
+  proof scaled_bounds(long * short, 0, curve.max_bend, drive.ramp_ticks)
+  proof smaller_is_allowed(drive, target - start, curve.max_rise, curve.top, 1, long)
+  proof smaller_is_allowed(drive, target - start, curve.max_bend, curve.top, 1, long * short)
+  Motion { drive, start, target, curve }
+}
+
+// The tick at which the command has ended.
+pub fn Motion.duration(self, shaper: Shaper) -> Int {
+  if @start == @target { 0 } else { @curve.duration() + shaper.longest_delay }
+}
+
+// The weighted sum of the curve's delayed copies.
+spec fn blend(curve: Curve, impulses: [Impulse], tick: Int) -> Int {
+  impulses.sum(impulse => impulse.weight * curve.height(tick - impulse.delay))
+}
+
+pub spec fn Motion.scale(self) -> Int { @curve.top * whole }
+
+// The position before it's rounded to a count, multiplied by `scale`.
+pub spec fn Motion.exact(self, shaper: Shaper, tick: Int) -> Int {
+  @start * @scale() + (@target - @start) * blend(@curve, shaper.impulses, tick)
+}
+
+// The encoder count that's commanded at this tick.
+pub fn Motion.count_at(self, shaper: Shaper, tick: Size) -> Int {
+  claim @drive.travel.allows_count(result)
+  claim min(@start, @target) <= result <= max(@start, @target)
+  claim if tick == 0 { result == @start }
+  claim if tick >= @duration(shaper) { result == @target }
+  claim 2 * (result * @scale() - @exact(shaper, tick)).abs() <= @scale()
+
+  var progress: i128 = 0
+  for at, impulse in shaper.impulses {
+    invariant progress == blend(@curve, shaper.impulses[..at], tick)
+
+    progress += i128(impulse.weight) * @curve.at(tick - impulse.delay)
+  }
+
+  scale = i128(@curve.top) * whole
+  proof blend_is_smooth(@curve, shaper.impulses, shaper.longest_delay, tick)
+  proof rounds_within((@target - @start).abs(), progress, scale)
+  gone = Int((progress * (@target - @start).abs() + scale / 2) / scale)
+  if @target >= @start { @start + gone } else { @start - gone }
+}
+
+// Whatever the shaper, the position that `count_at` rounds keeps to the drive's limits.
+pub proof fn keeps_to_limits(motion: Motion, shaper: Shaper, tick: Int) {
+  spec speed = motion.exact(shaper, tick) - motion.exact(shaper, tick - 1)
+  spec speed_before = motion.exact(shaper, tick - 1) - motion.exact(shaper, tick - 2)
+  claim motion.drive.allows_speed(speed, motion.scale())
+  claim motion.drive.allows_acceleration(speed - speed_before, motion.scale())
+
+  spec curve = motion.curve
+  spec distance = motion.target - motion.start
+  spec rise = blend(curve, shaper.impulses, tick) - blend(curve, shaper.impulses, tick - 1)
+  spec rise_before =
+    blend(curve, shaper.impulses, tick - 1) - blend(curve, shaper.impulses, tick - 2)
+  spec bend = rise - rise_before
+  blend_is_smooth(curve, shaper.impulses, shaper.longest_delay, tick)
+  prove speed == distance * rise and speed - speed_before == distance * bend
+  scaled_bounds(curve.top, 0, rise.abs(), curve.max_rise * whole)
+  scaled_bounds(curve.top, 0, bend.abs(), curve.max_bend * whole)
+  smaller_is_allowed(motion.drive, distance, rise, motion.scale(), curve.max_rise, curve.top)
+  smaller_is_allowed(motion.drive, distance, bend, motion.scale(), curve.max_bend, curve.top)
+}

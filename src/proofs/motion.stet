@@ -1,0 +1,84 @@
+part of motion
+
+// A weighted sum of delayed copies of a curve is as smooth as the curve.
+proof fn blend_is_smooth(curve: Curve, impulses: [Impulse], longest_delay: Int, tick: Int) {
+  require every impulse in impulses { impulse.delay <= longest_delay }
+
+  spec weight = impulses.sum(impulse => impulse.weight)
+  spec here = blend(curve, impulses, tick)
+  spec rise = here - blend(curve, impulses, tick - 1)
+  spec rise_before = blend(curve, impulses, tick - 1) - blend(curve, impulses, tick - 2)
+  claim 0 <= here <= curve.top * weight
+  claim if tick <= 0 { here == 0 }
+  claim if tick >= curve.duration() + longest_delay { here == curve.top * weight }
+  claim 0 <= rise <= curve.max_rise * weight
+  claim (rise - rise_before).abs() <= curve.max_bend * weight
+
+  if impulses.last() is some(last) {
+    blend_is_smooth(curve, impulses[..impulses.size - 1], longest_delay, tick)
+    spec at = tick - last.delay
+    scaled_bounds(last.weight, 0, curve.height(at), curve.top)
+    scaled_bounds(last.weight, 0, curve.rise(at), curve.max_rise)
+    scaled_bounds(last.weight, -curve.max_bend, curve.bend(at), curve.max_bend)
+  }
+}
+
+proof fn scaled_bounds(factor: Int, low: Int, value: Int, high: Int) {
+  require factor >= 0, low <= value <= high
+
+  claim factor * low <= factor * value <= factor * high
+}
+
+// If one ratio is within the drive's limits, so is any that's no larger.
+proof fn smaller_is_allowed(
+  drive: Drive,
+  distance: Int,
+  part: Int,
+  scale: Int,
+  most: Int,
+  of: Int,
+) {
+  require scale >= 1, of >= 1, most >= 0, part.abs() * of <= most * scale
+
+  claim if drive.allows_speed(distance * most, of) { drive.allows_speed(distance * part, scale) }
+  claim if drive.allows_acceleration(distance * most, of) {
+    drive.allows_acceleration(distance * part, scale)
+  }
+
+  prove (distance * part).abs() == distance.abs() * part.abs()
+  prove (distance * most).abs() == distance.abs() * most
+
+  spec per_second = distance.abs() * turn * drive.tick_hz
+  spec counts = drive.travel.counts_per_turn
+  smaller_ratio(per_second, drive.max_speed.units * counts, part.abs(), scale, most, of)
+  smaller_ratio(
+    per_second * drive.tick_hz,
+    drive.max_acceleration.units * counts,
+    part.abs(),
+    scale,
+    most,
+    of,
+  )
+}
+
+proof fn smaller_ratio(factor: Int, limit: Int, part: Int, scale: Int, most: Int, of: Int) {
+  require factor >= 0, scale >= 1, of >= 1, part * of <= most * scale
+
+  claim if factor * most <= limit * of { factor * part <= limit * scale }
+
+  prove factor * part * of <= factor * most * scale
+  prove if factor * most <= limit * of { factor * most * scale <= limit * of * scale }
+}
+
+// Rounding a share of a distance to the nearest count never passes either end.
+proof fn rounds_within(distance: Int, progress: Int, scale: Int) {
+  require distance >= 0, scale >= 1, 0 <= progress <= scale
+
+  spec gone = (progress * distance + scale / 2) / scale
+  claim 0 <= gone <= distance
+  claim if progress == 0 { gone == 0 }
+  claim if progress == scale { gone == distance }
+  claim 2 * (gone * scale - progress * distance).abs() <= scale
+
+  scaled_bounds(distance, 0, progress, scale)
+}
