@@ -1,0 +1,26 @@
+// A small telescope for tests. A count is one arcsecond, and a tick is a hundredth of a second.
+
+pub fn telescope(pointings: [(Str, F64, F64)]) -> Text {
+  listed = pointings.map(((name, azimuth, elevation)) => {
+    "\{\"name\": \"{name}\", \"azimuth_deg\": {azimuth}, \"elevation_deg\": {elevation}}"
+  })
+
+  file = `
+    {
+      "tick_hz": 100, "tolerance_arcsec": 2, "frequency_error_percent": 5, "max_settle_s": 10,
+      "azimuth": {
+        "counts_per_turn": 1296000, "min_deg": -270, "max_deg": 270, "start_deg": 260,
+        "max_speed_deg_s": 20, "max_acceleration_deg_s2": 10,
+        "modes": [{"frequency_hz": 2.1, "damping_ratio": 0.02}]
+      },
+      "elevation": {
+        "counts_per_turn": 1296000, "min_deg": 15, "max_deg": 90, "start_deg": 45,
+        "max_speed_deg_s": 10, "max_acceleration_deg_s2": 5, "ramp_s": 0.1,
+        "modes": [{"frequency_hz": 3.4, "damping_ratio": 0.03, "coupling": 0.5}]
+      },
+      "pointings": [POINTINGS]
+    }
+    `
+
+  file.replace("POINTINGS", listed.join(", "))
+}

@@ -1,0 +1,116 @@
+// Reads the JSON file that describes a telescope and its pointings.
+import json { Json }
+import ./motion { Drive, Rate, TickRate, max_ticks }
+import ./structure { FrequencyError, Mode }
+import ./travel { Angle, CountsPerTurn, Degrees, Travel, turn }
+
+pub data Axis { drive: Drive, modes: List<Mode>, start: Angle } where drive.travel.allows(start)
+pub data Pointing { name: Text, azimuth: Angle, elevation: Angle }
+
+pub data Setup {
+  tick_hz: TickRate,
+  tolerance_arcsec: Positive,
+  frequency_error: FrequencyError,
+  settle_ticks: Size,
+  azimuth: Axis,
+  elevation: Axis,
+  pointings: List<Pointing>,
+}
+
+// `path` says where in the file the mistake is, as in "azimuth.modes[0].frequency_hz".
+pub data Invalid { path: Text, reason: Text }
+
+pub type Positive = F64 where it > 0.0, "must be above 0"
+type Seconds = F64 where it >= 0.0, "can't be negative"
+type Percent = F64 where 0.0 <= it < 100.0, "must be from 0 to under 100"
+
+// Angles and rates are read as floats, since other programs print them with any number of digits.
+type FileAngle = F64 where -7200.0 <= it <= 7200.0, "must be from -7200 to 7200"
+type FileRate = F64 where 1e-9 <= it <= 1e9, "must be from 1e-9 to 1e9"
+
+data SetupFile is Json {
+  tick_hz: TickRate,
+  tolerance_arcsec: Positive,
+  frequency_error_percent: Percent = 5.0,
+  max_settle_s: Seconds = 30.0,
+  azimuth: AxisFile,
+  elevation: AxisFile,
+  pointings: List<PointingFile>,
+}
+
+data AxisFile {
+  counts_per_turn: CountsPerTurn,
+  min_deg: FileAngle,
+  max_deg: FileAngle,
+  start_deg: FileAngle,
+  max_speed_deg_s: FileRate,
+  max_acceleration_deg_s2: FileRate,
+  ramp_s: Seconds = 0.2,
+  modes: List<Mode>,
+}
+
+data PointingFile { name: Text, azimuth_deg: FileAngle, elevation_deg: FileAngle }
+
+pub fn parse(source: [u8]) -> Setup {
+  file = json.decode_strict<SetupFile>(source, accepts_non_finite: false) catch e {
+    fail Invalid { path: e.path, reason: "{e.reason}" }
+  }
+
+  Setup {
+    tick_hz: file.tick_hz,
+    tolerance_arcsec: file.tolerance_arcsec,
+    frequency_error: file.frequency_error(),
+    settle_ticks: file.ticks(file.max_settle_s, "max_settle_s"),
+    azimuth: file.axis(file.azimuth, "azimuth"),
+    elevation: file.axis(file.elevation, "elevation"),
+    pointings: file.pointings.map(pointing => Pointing {
+      name: pointing.name,
+      azimuth: degrees(pointing.azimuth_deg),
+      elevation: degrees(pointing.elevation_deg),
+    }),
+  }
+}
+
+fn SetupFile.frequency_error(self) -> FrequencyError { @frequency_error_percent / 100.0 }
+
+fn SetupFile.ticks(self, seconds: Seconds, path: Str) -> Size {
+  (seconds * F64(@tick_hz)).round().to_int(0, max_ticks)
+    else fail Invalid { path, reason: "is more than {max_ticks.with_commas()} ticks" }
+}
+
+fn SetupFile.axis(self, axis: AxisFile, path: Str) -> Axis {
+  (low, high) = (degrees(axis.min_deg), degrees(axis.max_deg))
+  if i128(high.units - low.units) * axis.counts_per_turn < turn {
+    fail Invalid { path: "{path}.max_deg", reason: "must be at least one count above min_deg" }
+  }
+
+  travel = Travel { low, high, counts_per_turn: axis.counts_per_turn }
+  start = degrees(axis.start_deg)
+  if not travel.allows(start) {
+    fail Invalid { path: "{path}.start_deg", reason: "must be from min_deg to max_deg" }
+  }
+
+  // Faster ringing could hide between the ticks, and its half period isn't even one tick.
+  for index, mode in axis.modes {
+    if mode.frequency_hz * (1.0 + @frequency_error()) >= F64(@tick_hz) / 2.0 {
+      fail Invalid {
+        path: "{path}.modes[{index}].frequency_hz",
+        reason: "must be under half of tick_hz, with the frequency error added",
+      }
+    }
+  }
+
+  drive = Drive {
+    travel,
+    tick_hz: @tick_hz,
+    max_speed: degrees(axis.max_speed_deg_s),
+    max_acceleration: degrees(axis.max_acceleration_deg_s2),
+    ramp_ticks: max(@ticks(axis.ramp_s, "{path}.ramp_s"), 1),
+  }
+
+  Axis { drive, modes: axis.modes, start }
+}
+
+fn degrees(value: F64) -> Degrees {
+  Degrees.from_float(value, :half_even) else panic("the file's types keep it in range")
+}

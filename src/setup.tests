@@ -1,0 +1,58 @@
+import ./samples { telescope }
+
+fn with_change(from: Str, to: Str) -> Text { telescope([("Vega", 10.0, 50.0)]).replace(from, to) }
+
+fn complaint(from: Str, to: Str) -> Text {
+  _ = parse(with_change(from, to)) catch e { return "{e.path}: {e.reason}" }
+  "accepted"
+}
+
+test "a file is read into exact angles and whole ticks" {
+  setup = parse(telescope([("Vega", 123.45678901234567, 89.9)]))
+  expect setup.pointings == [Pointing { name: "Vega", azimuth: 123.456789012, elevation: 89.9 }]
+  expect setup.settle_ticks == 1000 and setup.frequency_error == 0.05
+  expect setup.azimuth.start == 260 and setup.elevation.start == 45
+  expect setup.elevation.modes == [Mode { frequency_hz: 3.4, damping_ratio: 0.03, coupling: 0.5 }]
+  expect setup.elevation.drive == Drive {
+    travel: Travel { low: 15, high: 90, counts_per_turn: 1_296_000 },
+    tick_hz: 100,
+    max_speed: 10,
+    max_acceleration: 5,
+    ramp_ticks: 10,
+  }
+}
+
+test "what's left out takes its default" {
+  setup = parse(with_change(`"frequency_error_percent": 5, "max_settle_s": 10,`, ""))
+  expect setup.frequency_error == 0.05 and setup.settle_ticks == 3000
+  expect setup.azimuth.drive.ramp_ticks == 20 and setup.azimuth.modes[0].coupling == 1.0
+}
+
+test "a ramp takes at least one tick" {
+  expect parse(with_change(`"ramp_s": 0.1`, `"ramp_s": 0`)).elevation.drive.ramp_ticks == 1
+}
+
+test "a mistake is named by its place in the file" {
+  expect complaint("260", "271") == "azimuth.start_deg: must be from min_deg to max_deg"
+  expect complaint(`"max_deg": 90`, each(`"max_deg": 10`, `"max_deg": 15.0001`))
+    == "elevation.max_deg: must be at least one count above min_deg"
+  expect complaint("3.4", "48")
+    == "elevation.modes[0].frequency_hz: must be under half of tick_hz, with the frequency error added"
+  expect complaint("0.02", "2")
+    == "azimuth.modes[0].damping_ratio: must be from 0 to under 1 (2% is 0.02)"
+  expect complaint(`_s": 20`, `_s": 0`) == "azimuth.max_speed_deg_s: must be from 1e-9 to 1e9"
+  expect complaint(`_arcsec": 2`, `_arcsec": 0`) == "tolerance_arcsec: must be above 0"
+  expect complaint(`settle_s": 10`, `settle_s": 1e300`)
+    == "max_settle_s: is more than 5,000,000 ticks"
+}
+
+test "a misspelled field isn't ignored" {
+  expect complaint("coupling", "cupling").starts_with("elevation.modes[0].cupling: ")
+}
+
+test "a damaged file is read or refused, and never panics" (position: u16, new_byte: u8?) {
+  var source = copy telescope([("Vega", 10.0, 50.0)]).bytes
+  index = Int(position) % source.size
+  if new_byte is some(byte) { source[index] = byte } else { source.truncate(index) }
+  _ = parse(source) catch _ {}
+}
