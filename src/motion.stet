@@ -67,14 +67,15 @@ pub type Motion {
   claim @drive.allows_speed((@target - @start) * @curve.max_rise, @curve.top)
   claim @drive.allows_acceleration((@target - @start) * @curve.max_bend, @curve.top)
 
+// Whether this is the drive's move between the counts of these two angles.
+pub spec fn Motion.follows(self, drive: Drive, from: Angle, to: Angle) -> Bool {
+  @drive == drive and @start == drive.travel.count_at(from) and @target == drive.travel.count_at(to)
+}
+
 pub fn Motion.new(drive: Drive, from: Angle, to: Angle) -> Motion {
   require drive.travel.allows(from), drive.travel.allows(to)
 
-  claim if succeeds {
-    result.drive == drive
-      and result.start == drive.travel.count_at(from)
-      and result.target == drive.travel.count_at(to)
-  }
+  claim if succeeds { result.follows(drive, from, to) }
 
   (start, target) = (drive.travel.count_at(from), drive.travel.count_at(to))
   (long, short) = drive.widths((target - start).abs())

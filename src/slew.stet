@@ -1,0 +1,137 @@
+// Simulates a move of both axes under one shaper, and finds when the image is steady.
+import ./motion { Motion, TooLong, max_ticks }
+import ./route { Leg, is_allowed }
+import ./setup { Axis, Setup }
+import ./shaper { Design, Shaper, designs }
+import ./structure { Structure }
+
+// One design, tuned to each axis's own modes.
+pub data Candidate { design: Design, azimuth: Shaper, elevation: Shaper }
+
+// The shapers to try on this telescope, simplest first.
+pub fn candidates(setup: Setup) -> List<Candidate> {
+  most_modes = max(setup.azimuth.modes.size, setup.elevation.modes.size)
+  designs(most_modes).map(design => Candidate {
+    design,
+    azimuth: design.tune(setup.azimuth.modes, setup.frequency_error, setup.tick_hz),
+    elevation: design.tune(setup.elevation.modes, setup.frequency_error, setup.tick_hz),
+  })
+}
+
+// The image has to be steady by `deadline`. The simulation goes on to `last_tick`, a whole period
+// later, so that ringing can't pass for steady because it happens to end near a zero crossing.
+pub type Slew {
+  pub readonly azimuth: Motion,
+  pub readonly elevation: Motion,
+  pub readonly deadline: Size,
+  pub readonly last_tick: Size,
+}
+  claim @deadline <= @last_tick
+
+// Every candidate gets the same deadline, which runs from the end of the longest command.
+pub fn Slew.new(setup: Setup, leg: Leg, tried: [Candidate]) -> Slew {
+  require is_allowed(setup, leg.from), is_allowed(setup, leg.to)
+
+  claim if succeeds {
+    result.azimuth.follows(setup.azimuth.drive, leg.from.azimuth, leg.to.azimuth)
+      and result.elevation.follows(setup.elevation.drive, leg.from.elevation, leg.to.elevation)
+  }
+
+  azimuth = Motion(setup.azimuth.drive, leg.from.azimuth, leg.to.azimuth)
+  elevation = Motion(setup.elevation.drive, leg.from.elevation, leg.to.elevation)
+
+  var longest = 0
+  for candidate in tried {
+    longest = max(longest, both_end(azimuth, elevation, candidate))
+  }
+
+  deadline = longest + setup.settle_ticks
+  last_tick = deadline + slowest_period(setup)
+  if last_tick > max_ticks { fail TooLong {} }
+  Slew { azimuth, elevation, deadline, last_tick }
+}
+
+fn both_end(azimuth: Motion, elevation: Motion, candidate: Candidate) -> Int {
+  max(azimuth.duration(candidate.azimuth), elevation.duration(candidate.elevation))
+}
+
+// In ticks, at the lowest frequency that's simulated.
+fn slowest_period(setup: Setup) -> Size {
+  slowest =
+    (setup.azimuth.modes + setup.elevation.modes).min_by(mode => mode.frequency_hz) else return 0
+  ticks = F64(setup.tick_hz) / (slowest.frequency_hz * (1.0 - setup.frequency_error))
+  ticks.ceil().to_int(0, max_ticks) else fail TooLong {}
+}
+
+// How far the image may be from its target at each tick, in arcseconds.
+pub fn Slew.errors(self, setup: Setup, candidate: Candidate) -> List<F64> {
+  claim result.size == @last_tick + 1
+
+  azimuth = axis_errors(setup, setup.azimuth, @azimuth, candidate.azimuth, @last_tick)
+  elevation = axis_errors(setup, setup.elevation, @elevation, candidate.elevation, @last_tick)
+  List.filled_by(@last_tick + 1, tick => (azimuth[tick].powi(2) + elevation[tick].powi(2)).sqrt())
+}
+
+fn axis_errors(
+  setup: Setup,
+  axis: Axis,
+  motion: Motion,
+  shaper: Shaper,
+  last_tick: Size,
+) -> List<F64> {
+  arcseconds = axis.drive.travel.arcseconds_per_count()
+  start = F64(motion.start - motion.target)
+  var structure = Structure.at_rest(axis.modes, setup.frequency_error, setup.tick_hz, start)
+
+  var errors = List<F64>()
+  errors.reserve(last_tick + 1)
+  for tick in 0..=last_tick {
+    offset = F64(motion.count_at(shaper, tick) - motion.target)
+    errors.push(structure.advance(offset) * arcseconds)
+  }
+
+  errors
+}
+
+// Whether every error from this tick to the end is within the tolerance.
+pub spec fn stays_within(errors: [F64], tolerance: F64, from: Int) -> Bool {
+  every tick in from..errors.size { errors[tick] <= tolerance }
+}
+
+// The first tick from which the image stays within tolerance, or the list's size if it never does.
+fn steady_from(errors: [F64], tolerance: F64) -> Size {
+  claim result <= errors.size and stays_within(errors, tolerance, result)
+  claim result == 0 or not errors[result - 1] <= tolerance
+
+  var from: Size = errors.size
+  while from > 0 and errors[from - 1] <= tolerance { from -= 1 }
+  from
+}
+
+// How one candidate did. `leftover_arcsec` is the largest error from the deadline on.
+pub data Trial { design: Design, command_end: Int, ready: Size?, leftover_arcsec: F64 }
+
+pub fn Slew.trial(self, setup: Setup, candidate: Candidate) -> Trial {
+  spec simulated = @errors(setup, candidate)
+  claim result.design == candidate.design
+
+  // The ready tick is the earliest that the image stays within tolerance from, up to the deadline.
+  claim if result.ready is some(tick) {
+    tick <= @deadline and stays_within(simulated, setup.tolerance_arcsec, tick)
+  }
+
+  claim every tick in 0..=@deadline {
+    if stays_within(simulated, setup.tolerance_arcsec, tick) {
+      result.ready is some(ready) and ready <= tick
+    }
+  }
+
+  errors = @errors(setup, candidate)
+  steady = steady_from(errors, setup.tolerance_arcsec)
+  Trial {
+    design: candidate.design,
+    command_end: both_end(@azimuth, @elevation, candidate),
+    ready: if steady <= @deadline { steady } else { none },
+    leftover_arcsec: errors[@deadline..].max() else panic("the deadline is simulated"),
+  }
+}

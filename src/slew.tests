@@ -1,0 +1,60 @@
+import ./route { legs }
+import ./samples { telescope }
+import ./setup { parse }
+
+// Tries every shaper on the file's first move.
+fn trials(file: Str) -> List<Trial> {
+  setup = parse(file) catch _ { panic("the sample is valid") }
+  tried = candidates(setup)
+  slew = Slew(setup, legs(setup)[0], tried)
+  tried.map(candidate => slew.trial(setup, candidate))
+}
+
+fn one_move() -> Text { telescope([("star", 250.0, 48.0)]) }
+
+test "an image that passes through the tolerance isn't steady until it stays there" {
+  expect steady_from([9.0, 0.5, 0.0, 3.0, 1.0, 0.2], 1.0) == 4
+  expect steady_from([0.0, 0.0], 1.0) == 0
+  expect steady_from([0.0, 2.0], 1.0) == 2
+  expect steady_from([0.0, F64.nan(), 0.0], 1.0) == 2
+}
+
+test "a shaper makes the command longer and the wait shorter" {
+  [plain, _, zvd, ..] = trials(one_move()) else panic("there are five shapers")
+  expect plain.command_end == 218 and zvd.command_end == 218 + 48
+  expect plain.ready is none and plain.leftover_arcsec > 2.0
+  expect zvd.ready is some(tick) and 255 <= tick <= 266
+}
+
+// The swing is about 58 arcseconds, so the image is within tolerance for most of each period.
+test "undamped ringing is never ready, wherever in its swing the deadline falls" {
+  file = one_move()
+    .replace("0.02", "0")
+    .replace(`percent": 5, "max_settle_s": 10`, `percent": 0, "max_settle_s": {}`)
+    .replace(`_arcsec": 2`, `_arcsec": 55`)
+    .replace(`{}`, "{F64(each(100..150)) / 100.0}")
+  plain = trials(file)[0]
+  expect plain.ready is none and plain.leftover_arcsec.is_near(58.0, 1.5)
+}
+
+test "the two axes' errors add as a distance" {
+  setup = parse(telescope([("star", 263.0, 49.0)]))
+  slew = Slew(setup, legs(setup)[0], candidates(setup))
+  expect slew.errors(setup, candidates(setup)[0])[0] == 5.0 * 3600.0
+}
+
+test "the simulation covers the longest command, the wait, and the slowest period" {
+  setup = parse(one_move())
+  slew = Slew(setup, legs(setup)[0], candidates(setup))
+  expect slew.deadline == 218 + 71 + 1000 and slew.last_tick == slew.deadline + 51
+}
+
+test "a telescope that's already there is ready at once" {
+  expect trials(telescope([("here", -100.0, 45.0)]))
+    .all(trial => trial.ready == 0 and trial.command_end == 0)
+}
+
+test "a simulation of too many ticks is refused" {
+  expect trials(one_move().replace(`settle_s": 10`, `settle_s": 50000`)) fails TooLong {}
+  expect trials(one_move().replace(`percent": 5`, `percent": 99.9999999`)) fails TooLong {}
+}
