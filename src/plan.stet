@@ -1,0 +1,80 @@
+// Tries every shaper on every move, and picks the best.
+import parallel
+import ./motion { TooLong }
+import ./route { AxisName, Leg, legs }
+import ./setup { Setup }
+import ./slew { Candidate, Slew, Trial, candidates }
+
+// Every shaper's result on one move, and the winner.
+pub type Comparison { pub readonly trials: List<Trial>, pub readonly best: Trial }
+  claim any trial in @trials { identical(trial, @best) }
+
+  // If any shaper is ready then the best is, and no later.
+  claim every trial in @trials {
+    if trial.ready is some(tick) { @best.ready is some(best_tick) and best_tick <= tick }
+  }
+
+// If neither is ready, the better one is the one that's left ringing less.
+fn beats(trial: Trial, rival: Trial) -> Bool {
+  match (trial.ready, rival.ready) {
+    (some(tick), some(rival_tick)) => tick < rival_tick
+    (some(_), none) => true
+    (none, some(_)) => false
+    (none, none) => trial.leftover_arcsec < rival.leftover_arcsec
+  }
+}
+
+// A tie goes to the first, which is the simplest.
+fn Comparison.of(take trials: List<Trial>) -> Comparison {
+  require not trials.is_empty()
+
+  claim identical(result.trials, old trials)
+
+  var best = 0
+  for at, trial in trials {
+    invariant 0 <= best < trials.size
+    invariant every earlier in trials[..at] {
+      if earlier.ready is some(tick) { trials[best].ready is some(best_tick) and best_tick <= tick }
+    }
+
+    if beats(trial, trials[best]) { best = at }
+  }
+
+  Comparison { best: trials[best], trials }
+}
+
+pub fn compare(setup: Setup, slew: Slew, tried: [Candidate]) -> Comparison {
+  require not tried.is_empty()
+
+  claim identical(result.trials, tried.map(candidate => slew.trial(setup, candidate)))
+
+  Comparison.of(parallel.map(tried, candidate => slew.trial(setup, candidate)))
+}
+
+pub type Outcome = out_of_reach(AxisName) | planned(Comparison)
+
+// Moves are numbered from 1, in the order of the pointings.
+pub data Move { number: Int, name: Text, leg: Leg, outcome: Outcome }
+pub data MoveTooLong { number: Int }
+
+pub fn Move.is_ready(self) -> Bool {
+  @outcome is :planned(comparison) and comparison.best.ready is not none
+}
+
+pub fn moves(setup: Setup) -> List<Move> {
+  tried = candidates(setup)
+  var planned = List<Move>()
+  for at, leg in legs(setup) {
+    number = at + 1
+    outcome: Outcome = if leg.blocked_by is some(axis) {
+      :out_of_reach(axis)
+    } else {
+      slew = Slew(setup, leg, tried) catch TooLong(_) { fail MoveTooLong { number } }
+      :planned(compare(setup, slew, tried))
+    }
+
+    planned.push(Move { number, name: setup.pointings[at].name, leg, outcome })
+  }
+
+  planned
+}
