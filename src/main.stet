@@ -6,11 +6,13 @@ import ./motion { max_ticks }
 import ./plan { MoveTooLong }
 import ./report
 import ./setup { Invalid, Setup }
+import ./slew { candidates }
 
 // Plans telescope moves that cancel their own ringing. FILE describes the telescope and its
 // pointings, in JSON. Give - to read standard input.
 type Command =
   | plan(file: cli.FileOrDash, PlanOptions)  // report the best shaper and ready time for every move
+  | shapers(file: cli.FileOrDash)            // list each shaper's delays and weights
 
 data PlanOptions {
   all: Bool,  // also list the shapers that lost
@@ -36,6 +38,10 @@ fn run(command: Command) -> u8 {
       moves = plan.moves(telescope)
       print(report.plan_table(moves, telescope.tick_hz, options.all))
       if moves.all(move => move.is_ready()) { 0 } else { exit_not_ready }
+    }
+    :shapers(file) => {
+      print(report.shaper_table(candidates(read_setup(file))))
+      0
     }
   }
 }

@@ -61,3 +61,22 @@ test "bad input is explained, with exit code 2" with scenarios {
     expect run_command("plan").exit_code == 2
   })
 }
+
+// ZV's first weight is 1 / (1 + exp(-ζπ / √(1 - ζ²))), and its delay is half a period.
+test "shapers lists each axis's delays and weights" with scenarios {
+  first_rows = """
+    shaper  axis       delay ticks    weight
+    none    azimuth              0  1.000000
+    none    elevation            0  1.000000
+    ZV-1    azimuth              0  0.515706
+    ZV-1    azimuth             24  0.484294
+    ZV-1    elevation            0  0.523555
+    ZV-1    elevation           15  0.476445
+    """
+
+  with_file(telescope([]), () => {
+    listed = run_command("shapers in.json")
+    expect listed.exit_code == 0 and listed.stdout.starts_with(first_rows)
+    expect listed.stdout.lines().size == 1 + 2 * (1 + 2 + 3 + 3 + 4)
+  })
+}

@@ -2,7 +2,8 @@
 import unicode { Align }
 import ./plan { Comparison, Move }
 import ./route { Leg }
-import ./slew { Trial }
+import ./shaper { whole }
+import ./slew { Candidate, Trial }
 import ./travel { Degrees }
 
 // A row for each move. With `shows_all`, each is followed by the shapers that lost.
@@ -57,6 +58,21 @@ fn trial_cells(trial: Trial, tick_hz: Int, take remarks: List<Text>) -> List<Tex
   var cells: List<Text> = [trial.design.name(), seconds(trial.command_end, tick_hz), ready]
   if not remarks.is_empty() { cells.push(remarks.join("; ")) }
   cells
+}
+
+// A row for each delayed copy, ready to load into a controller.
+pub fn shaper_table(tried: [Candidate]) -> Text {
+  var rows: List<List<Text>> = [["shaper", "axis", "delay ticks", "weight"]]
+  for candidate in tried {
+    for (axis, tuned) in [("azimuth", candidate.azimuth), ("elevation", candidate.elevation)] {
+      for impulse in tuned.impulses {
+        weight = (F64(impulse.weight) / F64(whole)).to_fixed(6)
+        rows.push([candidate.design.name(), axis, "{impulse.delay}", weight])
+      }
+    }
+  }
+
+  unicode.format_table(rows, [:left, :left, :right, :right])
 }
 
 fn angle(degrees: Degrees) -> Text { F64(degrees).to_fixed(4) }
