@@ -7,19 +7,26 @@ import ./plan { MoveTooLong }
 import ./report
 import ./setup { Invalid, Setup }
 import ./slew { candidates }
+import ./trace { NoTrace, Trace }
 
 // Plans telescope moves that cancel their own ringing. FILE describes the telescope and its
 // pointings, in JSON. Give - to read standard input.
 type Command =
   | plan(file: cli.FileOrDash, PlanOptions)  // report the best shaper and ready time for every move
-  | shapers(file: cli.FileOrDash)            // list each shaper's delays and weights
+  | shapers(file: cli.FileOrDash)  // list each shaper's delays and weights
+  | trace(file: cli.FileOrDash, move: Int, TraceOptions)  // print one move tick by tick, as CSV
 
 data PlanOptions {
   all: Bool,  // also list the shapers that lost
 }
 
+data TraceOptions {
+  shaper: Text?,  // use this shaper, such as none or ZVD-2, in place of the best
+}
+
 Command is cli.Cli
 PlanOptions is cli.Cli
+TraceOptions is cli.Cli { shaper as "--shaper NAME" }
 
 // Some move is out of reach, or is never ready.
 const exit_not_ready: u8 = 1
@@ -43,6 +50,11 @@ fn run(command: Command) -> u8 {
       print(report.shaper_table(candidates(read_setup(file))))
       0
     }
+    :trace(file, number, options) => {
+      traced = Trace(read_setup(file), number, options.shaper)
+      io.with_stdout(add => traced.write_csv(add))
+      0
+    }
   }
 }
 
@@ -52,6 +64,7 @@ fn main() -> u8 {
     message = match failure {
       io.Error(e) => "{e}"
       Invalid(e) => if e.path.is_empty() { e.reason } else { "{e.path}: {e.reason}" }
+      NoTrace(e) => e.reason
       MoveTooLong(e) =>
         "move {e.number} needs more than {max_ticks.with_commas()} ticks to simulate"
     }

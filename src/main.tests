@@ -1,4 +1,5 @@
 // These tests run the real main on a simulated machine.
+import csv
 import server/scenarios { CommandResult, run_command }
 import ./samples { telescope }
 
@@ -78,5 +79,44 @@ test "shapers lists each axis's delays and weights" with scenarios {
     listed = run_command("shapers in.json")
     expect listed.exit_code == 0 and listed.stdout.starts_with(first_rows)
     expect listed.stdout.lines().size == 1 + 2 * (1 + 2 + 3 + 3 + 4)
+  })
+}
+
+data Row is csv.Csv { tick: Int, azimuth_count: Int, elevation_count: Int, error_arcsec: F64 }
+
+fn traced_rows(arguments: Str) -> List<Row> {
+  csv.decode<Row>(run_command("trace in.json {arguments}").stdout, ',')
+}
+
+test "a trace goes the long way, ends on its counts, and is ready when plan says" with scenarios {
+  with_file(telescope([("near", 250.0, 48.0), ("across", 280.0, 50.0)]), () => {
+    rows = traced_rows("2")
+    expect rows[0].azimuth_count == 250 * 3600 and rows[0].elevation_count == 48 * 3600
+    expect rows.all(row => -80 * 3600 <= row.azimuth_count <= 250 * 3600)
+    expect rows[1916..].all(
+      row => (row.azimuth_count, row.elevation_count) == (-80 * 3600, 50 * 3600)
+    )
+
+    expect run_command("plan in.json").stdout.contains("19.160   19.060")
+    expect rows.last_where(row => row.error_arcsec > 2.0)?.tick == 1905
+  })
+}
+
+test "--shaper traces one that lost" with scenarios {
+  with_file(telescope([("near", 250.0, 48.0)]), () => {
+    expect traced_rows("1 --shaper zv-1").last_where(row => row.error_arcsec > 2.0)?.tick == 913
+  })
+}
+
+test "a trace of something that isn't there is refused" with scenarios {
+  with_file(telescope([("near", 250.0, 48.0), ("low", 0.0, 5.0)]), () => {
+    for number in [0, 3, Int.min_value()] {
+      expect run_command("trace in.json {number}")
+        == refusal("there's no move {number}: the file has 2 pointings")
+    }
+
+    expect run_command("trace in.json 2") == refusal("move 2 is past the elevation limits")
+    expect run_command("trace in.json 1 --shaper ZV-2")
+      == refusal("there's no shaper ZV-2: choose from none, ZV-1, ZVD-1, EI-1, ZVDD-1")
   })
 }

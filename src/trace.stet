@@ -1,0 +1,46 @@
+// One move, tick by tick: the command to send, and the error that's simulated.
+import io
+import ./motion { TooLong }
+import ./plan { MoveTooLong, compare }
+import ./route { legs }
+import ./setup { Setup }
+import ./slew { Candidate, Slew, candidates }
+
+// What was asked for doesn't exist.
+pub data NoTrace { reason: Text }
+
+pub type Trace { slew: Slew, candidate: Candidate, errors: List<F64> }
+
+// Simulates move `number` under the shaper with this name, or else under its best one.
+pub fn Trace.new(setup: Setup, number: Int, shaper_name: Text?) -> Trace {
+  if not 1 <= number <= setup.pointings.size {
+    fail NoTrace {
+      reason: "there's no move {number}: the file has {setup.pointings.size.with_noun("pointing")}",
+    }
+  }
+
+  leg = legs(setup)[number - 1]
+  if leg.blocked_by is some(axis) {
+    fail NoTrace { reason: "move {number} is past the {axis.name} limits" }
+  }
+
+  tried = candidates(setup)
+  slew = Slew(setup, leg, tried) catch TooLong(_) { fail MoveTooLong { number } }
+  name = shaper_name else compare(setup, slew, tried).best.design.name()
+  candidate = tried.first_where(each => each.design.name().equals_no_case_ascii(name)) else {
+    names = tried.map(each => each.design.name()).join(", ")
+    fail NoTrace { reason: "there's no shaper {name}: choose from {names}" }
+  }
+
+  errors = slew.errors(setup, candidate)
+  Trace { slew, candidate, errors }
+}
+
+pub fn Trace.write_csv(self, add: fn([u8]) fails io.Error) {
+  add("tick,azimuth_count,elevation_count,error_arcsec\n")
+  for tick, error in @errors {
+    azimuth = @slew.azimuth.count_at(@candidate.azimuth, tick)
+    elevation = @slew.elevation.count_at(@candidate.elevation, tick)
+    add("{tick},{azimuth},{elevation},{error.to_fixed(6)}\n")
+  }
+}
