@@ -53,6 +53,11 @@ data PointingFile { name: Text, azimuth_deg: FileAngle, elevation_deg: FileAngle
 
 pub fn parse(source: [u8]) -> Setup {
   file = json.decode_strict<SetupFile>(source, accepts_non_finite: false) catch e {
+    if e.cause is :not_json and e.offset is some(offset) {
+      line = source.first_items(offset).count(byte => byte == '\n') + 1
+      fail Invalid { path: "line {line}", reason: "isn't valid JSON" }
+    }
+
     fail Invalid { path: e.path, reason: "{e.reason}" }
   }
 

@@ -46,6 +46,10 @@ test "a mistake is named by its place in the file" {
     == "max_settle_s: is more than 5,000,000 ticks"
 }
 
+test "a syntax error is named by its line" {
+  expect complaint("260,", "260,,") == "line 4: isn't valid JSON"
+}
+
 test "a misspelled field isn't ignored" {
   expect complaint("coupling", "cupling").starts_with("elevation.modes[0].cupling: ")
 }
