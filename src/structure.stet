@@ -20,8 +20,9 @@ pub fn Mode.decay_rate(self) -> F64 { @damping_ratio * tau * @frequency_hz }
 // In proportion to the ringing that a sudden acceleration leaves.
 pub fn Mode.strength(self) -> F64 { @coupling.abs() / @frequency_hz.powi(2) }
 
-// Each mode is tried at its measured frequency, and at this many even steps to either side.
-const steps_each_side = 4
+// The frequencies that each mode is tried at, as parts of the frequency error. The steps are
+// uneven, since a move's ringing has evenly spaced nulls, and even steps could all land on them.
+const spread = [-1.0, -0.77, -0.548, -0.299, 0.0, 0.316, 0.437, 0.716, 1.0]
 
 // Added to every kick. Without it a still spring decays into subnormal floats, which are very slow.
 const noise_floor = 1e-100
@@ -62,10 +63,7 @@ pub fn Structure.at_rest(
   tick_hz: Int,
   offset: F64,
 ) -> Structure {
-  scales = List.filled_by(2 * steps_each_side + 1, step => {
-    1.0 + frequency_error * F64(step - steps_each_side) / F64(steps_each_side)
-  })
-
+  scales = spread.map(share => 1.0 + frequency_error * share)
   springs_by_mode = modes.map(mode => scales.map(scale => Spring(mode, scale, tick_hz)))
   Structure { springs_by_mode, offset }
 }

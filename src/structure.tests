@@ -29,7 +29,7 @@ test "the error is the worst of every mix of frequencies in a plain integration"
     Mode { frequency_hz: 5.5, damping_ratio: 0.02, coupling: -0.2 },
   ]
 
-  scales = [0.9, 0.925, 0.95, 0.975, 1.0, 1.025, 1.05, 1.075, 1.1]
+  scales = [0.9, 0.923, 0.9452, 0.9701, 1.0, 1.0316, 1.0437, 1.0716, 1.1]
   slow = scales.map(scale => stretches(offsets, 2.0 * scale, modes[0].damping_ratio, 50))
   fast = scales.map(scale => stretches(offsets, 5.5 * scale, 0.02, 50))
 
@@ -58,4 +58,18 @@ test "a ramp that lasts one period leaves no ringing, unless the frequency is wr
   var structure = Structure.at_rest(modes, frequency_error, 100, -50.0)
   errors = List.filled_by(200, tick => structure.advance(F64(min(tick - 50, 0))))
   expect errors[50..].any(error => error > 1e-9) == rings
+}
+
+// A ramp leaves no ringing at any frequency that fits it a whole number of times. Round numbers
+// make that common: 40 s fits 1.9 Hz, 1.925 Hz, 1.95 Hz and so on, but nothing in between.
+test "ringing can't hide between the frequencies that are tried" {
+  ticks = 100 * each(1..=40)
+  modes = [Mode { frequency_hz: 2.0, damping_ratio: 0.0 }]
+  var structure = Structure.at_rest(modes, 0.05, 10, -F64(ticks))
+  errors = List.filled_by(ticks + 50, tick => structure.advance(F64(min(tick - ticks, 0))))
+
+  // Starting and stopping each swing it by speed / ω, and somewhere in the band they add up.
+  // Nine frequencies won't hit that spot, but they have to see most of it.
+  worst = 2.0 * 10.0 / (2.0 * pi * 2.0)
+  expect errors[ticks..].any(error => error > 0.6 * worst)
 }
