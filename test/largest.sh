@@ -1,0 +1,61 @@
+#!/bin/sh
+# Runs each command of the built program, $PROGRAM, on the largest moves that it accepts.
+set -eu
+
+# Prints a telescope with the widest travel, the finest encoder, and two modes on each axis.
+# Its one move ends on a limit of each axis. The elevation crosses its whole travel at a speed of $1.
+telescope() {
+  cat <<END
+{
+  "tick_hz": 1000, "tolerance_arcsec": 0.1,
+  "azimuth": {
+    "counts_per_turn": 68719476736, "min_deg": -7200, "max_deg": 7200, "start_deg": 7021,
+    "max_speed_deg_s": 2, "max_acceleration_deg_s2": 1, "modes": [$modes]
+  },
+  "elevation": {
+    "counts_per_turn": 68719476736, "min_deg": -7200, "max_deg": 7200, "start_deg": 7200,
+    "max_speed_deg_s": $1, "max_acceleration_deg_s2": 1, "modes": [$modes]
+  },
+  "pointings": [{"name": "far", "azimuth_deg": 0, "elevation_deg": -7200}]
+}
+END
+}
+
+modes='{"frequency_hz": 2.1, "damping_ratio": 0.02},
+  {"frequency_hz": 5.6, "damping_ratio": 0.015, "coupling": 0.2}'
+
+fail() {
+  echo "$1"
+  exit 1
+}
+
+# 14,400 degrees at this speed takes just under 5,000,000 ticks to simulate.
+telescope 2.901 > largest.json
+
+"$PROGRAM" shapers largest.json > shapers
+awk 'NR > 1 { sum[$1 " " $2] += int($4 * 1000000 + 0.5) }
+  END { for (key in sum) { count++; if (sum[key] != 1000000) exit 1 } exit count != 18 }' shapers ||
+  fail "expected 9 shapers on each axis, whose weights add up to 1"
+
+"$PROGRAM" plan largest.json > plan
+best=$(awk 'NR == 2 { print $6 }' plan)
+ready_tick=$(awk 'NR == 2 { printf "%.0f", $8 * 1000 }' plan)
+
+# The limits are at 20 turns, which is 20 × 2^36 counts.
+"$PROGRAM" trace largest.json 1 --shaper "$best" |
+  awk -F, -v ready="$ready_tick" -v limit=1374389534720 '
+    NR == 1 { next }
+    $2 > limit || $3 > limit || $3 < -limit { wrong = "a count is past a limit" }
+    $4 > 0.1 { steady = $1 + 1 }
+    { tick = $1; azimuth = $2; elevation = $3 }
+    END {
+      if (tick < 4990000) wrong = "it stops at tick " tick
+      if (azimuth != limit || elevation != -limit) wrong = "it ends off its target"
+      if (steady != ready) wrong = "it is steady from " steady ", but the plan says " ready
+      if (wrong) { print "the trace is wrong: " wrong; exit 1 }
+  }'
+
+code=0
+telescope 2.9 | "$PROGRAM" plan - 2> err || code=$?
+[ "$code" = 2 ] && grep -qF 'move 1 needs more than 5,000,000 ticks' err ||
+  fail "expected a slower move to be refused, but got exit code $code: $(cat err)"
