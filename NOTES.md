@@ -19,3 +19,22 @@
 6. From the ready time on, the image stays within tolerance for the rest of the simulation, at every
    wrong frequency that's tried.
 7. No shaper that was tried is ready sooner than the one that's reported.
+
+## Other rules
+- When both ways are exactly half a turn, the azimuth goes toward the middle of its travel, and
+  upward if it's at the middle. The elevation never wraps.
+- A pointing that's out of reach moves neither axis, and planning goes on from the same place.
+- Every move starts at rest, even if the one before was never ready. Both axes start together.
+- The error is measured from the target count, once a tick. So a mode at half the tick rate or
+  above, with the frequency error added, is refused.
+- Each mode's frequency is wrong independently of the others, and the worst mix counts.
+- All of a move's shapers share one deadline: `max_settle_s` after the longest command ends. The
+  simulation runs a period of the slowest mode past it.
+- A move can be ready before its command ends, if what's left of it is within tolerance.
+- Of shapers that are ready at the same tick, the one for fewer modes wins, and then the quicker kind.
+  If none is ready, the one that's left ringing least is shown.
+- A mode's strength is `|coupling| / frequency²`. EI is tuned to the file's frequency error.
+- Angles and rates are rounded to nine decimals, and times and delays to the nearest tick. A ramp
+  takes at least one tick. Times are shown rounded up to a millisecond.
+- A field that the program doesn't know is refused, so that a misspelling can't pass for a default.
+- If any move has too many ticks to simulate, `plan` names it and prints no table.
