@@ -72,16 +72,12 @@ pub fn Curve.smoothed(self, width: Int) -> Curve {
   prove every tick: Int {
     height_in(heights, top, tick) - height_in(heights, top, tick - 1)
       == @height(tick) - @height(tick - width)
-  } by {
-    window_is_smooth(self, tick, width)
   }
 
   prove every tick: Int {
     0 <= height_in(heights, top, tick) <= top
       and 0 <= @height(tick) - @height(tick - width) <= @max_rise * width
       and (@rise(tick) - @rise(tick - width)).abs() <= @max_bend * width
-  } by {
-    window_is_smooth(self, tick, width)
   }
 
   Curve {

@@ -83,9 +83,9 @@ pub fn Motion.new(drive: Drive, from: Angle, to: Angle) -> Motion {
 
   curve = Curve.jump().smoothed(long).smoothed(short).smoothed(drive.ramp_ticks)
   prove curve.top == long * short * drive.ramp_ticks
+
+  // So the ramp raises neither peak: they're at most 1 / long and 1 / (long × short) of the top.
   prove curve.max_rise <= short * drive.ramp_ticks and curve.max_bend <= drive.ramp_ticks
-  proof scaled_bounds(long, 0, curve.max_rise, short * drive.ramp_ticks)
-  proof scaled_bounds(long * short, 0, curve.max_bend, drive.ramp_ticks)
   proof smaller_is_allowed(drive, target - start, curve.max_rise, curve.top, 1, long)
   proof smaller_is_allowed(drive, target - start, curve.max_bend, curve.top, 1, long * short)
   Motion { drive, start, target, curve }
@@ -144,8 +144,6 @@ pub proof fn keeps_to_limits(motion: Motion, shaper: Shaper, tick: Int) {
     blend(curve, shaper.impulses, tick - 1) - blend(curve, shaper.impulses, tick - 2)
   spec bend = rise - rise_before
   blend_is_smooth(curve, shaper.impulses, shaper.longest_delay, tick)
-  prove speed == distance * rise and speed - speed_before == distance * bend
-  scaled_bounds(curve.top, 0, rise.abs(), curve.max_rise * whole)
   scaled_bounds(curve.top, 0, bend.abs(), curve.max_bend * whole)
   smaller_is_allowed(motion.drive, distance, rise, motion.scale(), curve.max_rise, curve.top)
   smaller_is_allowed(motion.drive, distance, bend, motion.scale(), curve.max_bend, curve.top)

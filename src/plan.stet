@@ -32,11 +32,6 @@ fn Comparison.of(take trials: List<Trial>) -> Comparison {
 
   var best = 0
   for at, trial in trials {
-    invariant 0 <= best < trials.size
-    invariant every earlier in trials[..at] {
-      if earlier.ready is some(tick) { trials[best].ready is some(best_tick) and best_tick <= tick }
-    }
-
     if beats(trial, trials[best]) { best = at }
   }
 

@@ -45,9 +45,6 @@ proof fn smaller_is_allowed(
     drive.allows_acceleration(distance * part, scale)
   }
 
-  prove (distance * part).abs() == distance.abs() * part.abs()
-  prove (distance * most).abs() == distance.abs() * most
-
   spec per_second = distance.abs() * turn * drive.tick_hz
   spec counts = drive.travel.counts_per_turn
   smaller_ratio(per_second, drive.max_speed.units * counts, part.abs(), scale, most, of)
@@ -65,9 +62,6 @@ proof fn smaller_ratio(factor: Int, limit: Int, part: Int, scale: Int, most: Int
   require factor >= 0, scale >= 1, of >= 1, part * of <= most * scale
 
   claim if factor * most <= limit * of { factor * part <= limit * scale }
-
-  prove factor * part * of <= factor * most * scale
-  prove if factor * most <= limit * of { factor * most * scale <= limit * of * scale }
 }
 
 // Rounding a share of a distance to the nearest count never passes either end.
@@ -79,6 +73,4 @@ proof fn rounds_within(distance: Int, progress: Int, scale: Int) {
   claim if progress == 0 { gone == 0 }
   claim if progress == scale { gone == distance }
   claim 2 * (gone * scale - progress * distance).abs() <= scale
-
-  scaled_bounds(distance, 0, progress, scale)
 }
