@@ -68,3 +68,6 @@ One move's simulation can have up to 5,000,000 ticks, which is 83 minutes at 1 k
   Each mode is tried at nine frequencies, so one in between can ring somewhat more.
 - That the shapers cancel ringing, and that a long move reaches the speed and acceleration limits.
 - Reading the file, passing each move from the route to the simulation, and printing the results.
+
+That tuning a shaper gives delays and weights in range is checked on every call, and the program
+stops if it doesn't.
