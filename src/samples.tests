@@ -24,3 +24,11 @@ pub fn telescope(pointings: [(Str, F64, F64)]) -> Text {
 
   file.replace("POINTINGS", listed.join(", "))
 }
+
+// The same, but the elevation counts quarters of an arcsecond, and has more modes and the slowest.
+// So what comes out right for `telescope` by looking at the azimuth alone comes out wrong here.
+pub fn lopsided(pointings: [(Str, F64, F64)]) -> Text {
+  telescope(pointings)
+    .replace(`1296000, "min_deg": 15`, `5184000, "min_deg": 15`)
+    .replace(`0.5}]`, `0.5}, {"frequency_hz": 1.25, "damping_ratio": 0.01}]`)
+}

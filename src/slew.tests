@@ -1,5 +1,5 @@
 import ./route { legs }
-import ./samples { telescope }
+import ./samples { lopsided, telescope }
 import ./setup { parse }
 
 // Tries every shaper on the file's first move.
@@ -47,6 +47,34 @@ test "the simulation covers the longest command, the wait, and the slowest perio
   setup = parse(one_move())
   slew = Slew(setup, legs(setup)[0], candidates(setup))
   expect slew.deadline == 218 + 71 + 1000 and slew.last_tick == slew.deadline + 51
+}
+
+test "each axis's counts are turned into arcseconds by its own encoder" {
+  (azimuth, elevation, degrees) = each((263.0, 45.0, 3.0), (260.0, 49.0, 4.0), (263.0, 49.0, 5.0))
+  setup = parse(lopsided([("star", azimuth, elevation)]))
+  slew = Slew(setup, legs(setup)[0], candidates(setup))
+  expect slew.errors(setup, candidates(setup)[0])[0] == degrees * 3600.0
+}
+
+// ZV adds half a period: 24 ticks on the azimuth, and 40 and then 15 on the elevation.
+test "each axis's command is lengthened by its own shaper" {
+  (azimuth, elevation, added) = each((250.0, 45.0, (24, 24)), (260.0, 50.0, (40, 55)))
+  ends = trials(lopsided([("star", azimuth, elevation)])).map(trial => trial.command_end)
+  expect (ends[1] - ends[0], ends[5] - ends[0]) == added
+}
+
+test "the axis with more modes decides which shapers are tried" {
+  setup = parse(lopsided([]))
+  swapped = Setup { ..setup, azimuth: setup.elevation, elevation: setup.azimuth }
+  expect candidates(each(setup, swapped)).map(candidate => candidate.design.name()).join(" ")
+    == "none ZV-1 ZVD-1 EI-1 ZVDD-1 ZV-2 ZVD-2 EI-2 ZVDD-2"
+}
+
+// 5% below 1.25 Hz, a period is 84.2 ticks.
+test "the slowest period may be on either axis" {
+  setup = parse(lopsided([]))
+  swapped = Setup { ..setup, azimuth: setup.elevation, elevation: setup.azimuth }
+  expect slowest_period(each(setup, swapped)) == 85
 }
 
 test "a telescope that's already there is ready at once" {
