@@ -1,6 +1,7 @@
 // These tests run the real main on a simulated machine.
 import csv
 import server/scenarios { CommandResult, run_command }
+import ./model { Row }
 import ./samples { telescope }
 
 fn with_file(contents: Str, scene: fn()) {
@@ -81,8 +82,6 @@ test "shapers lists each axis's delays and weights" with scenarios {
     expect listed.stdout.lines().size == 1 + 2 * (1 + 2 + 3 + 3 + 4)
   })
 }
-
-data Row is csv.Csv { tick: Int, azimuth_count: Int, elevation_count: Int, error_arcsec: F64 }
 
 fn traced_rows(arguments: Str) -> List<Row> {
   csv.decode<Row>(run_command("trace in.json {arguments}").stdout, ',')

@@ -1,0 +1,171 @@
+// These tests go from a file's text to its plan and traces, and check them against ./model.
+import csv
+import ./model { PlainAxis, PlainMode, PlainTravel, Row, nine_scales }
+import ./plan { moves }
+import ./setup { parse }
+import ./slew { Trial }
+
+fn traced_rows(setup: Setup, number: Int, shaper_name: Text?) -> List<Row> {
+  var printed = List<u8>()
+  Trace(setup, number, shaper_name).write_csv(bytes => printed.extend(bytes))
+  csv.decode<Row>(printed.utf8_lossy(), ',')
+}
+
+// The parts of a generated file. The ranges keep a simulation to some hundreds of ticks.
+type Tenths = Int where -4000 <= it <= 4000
+type Reach = Int where 100 <= it <= 3000
+type Encoder = Int where 1000 <= it <= 100_000_000
+type Limit = Int where 60 <= it <= 200
+type Small = Int where 0 <= it <= 20
+type ModeSketches = List<ModeSketch> where it.size <= 2
+type Pointings = List<(Tenths, Tenths)> where 1 <= it.size <= 3
+
+data ModeSketch { frequency: Small, damping: Small, coupling: Small }
+
+data AxisSketch {
+  counts_per_turn: Encoder,
+  start: Tenths,
+  below: Reach,
+  above: Reach,
+  max_speed: Limit,
+  max_acceleration: Limit,
+  ramp: Small,
+  modes: ModeSketches,
+}
+
+data Sketch {
+  rate: Small,
+  tolerance: Small,
+  error_percent: Small,
+  settle: Small,
+  azimuth: AxisSketch,
+  elevation: AxisSketch,
+  pointings: Pointings,
+}
+
+fn in_degrees(tenths: Int) -> F64 { F64(tenths) / 10.0 }
+
+fn AxisSketch.travel(self) -> PlainTravel {
+  PlainTravel { low: @start - @below, high: @start + @above, counts_per_turn: @counts_per_turn }
+}
+
+fn AxisSketch.plain_modes(self) -> List<PlainMode> {
+  @modes.map(mode => PlainMode {
+    hz: 1.1 + F64(mode.frequency) / 4.0,
+    damping: F64(mode.damping) / 100.0,
+    coupling: 1.0 - F64(mode.coupling) / 10.0,
+  })
+}
+
+fn AxisSketch.json(self) -> Text {
+  modes = @plain_modes().map(mode => {
+    "\{\"frequency_hz\": {mode.hz}, \"damping_ratio\": {mode.damping}, \"coupling\": {mode.coupling}}"
+  })
+
+  """
+    \{
+      "counts_per_turn": {@counts_per_turn}, "start_deg": {in_degrees(@start)},
+      "min_deg": {in_degrees(@travel().low)}, "max_deg": {in_degrees(@travel().high)},
+      "max_speed_deg_s": {@max_speed}, "max_acceleration_deg_s2": {@max_acceleration},
+      "ramp_s": {F64(@ramp) / 40.0}, "modes": [{modes.join(", ")}]
+    }
+    """
+}
+
+fn Sketch.tick_hz(self) -> Int { 20 + @rate }
+fn Sketch.tolerance_arcsec(self) -> F64 { 10.123 * F64(1 + @tolerance * @tolerance) }
+
+// An elevation is drawn as an offset from the start, so that most of them are within reach.
+fn Sketch.targets(self) -> List<(Int, Int)> {
+  @pointings.map(((bearing, offset)) => (Int(bearing), @elevation.start + offset / 8))
+}
+
+fn Sketch.json(self) -> Text {
+  pointings = @targets().map(((bearing, elevation)) => {
+    "\{\"name\": \"star\", \"azimuth_deg\": {in_degrees(bearing)}, \"elevation_deg\": {in_degrees(elevation)}}"
+  })
+
+  """
+    \{
+      "tick_hz": {@tick_hz()}, "tolerance_arcsec": {@tolerance_arcsec()},
+      "frequency_error_percent": {@error_percent}, "max_settle_s": {F64(@settle) / 5.0},
+      "azimuth": {@azimuth.json()}, "elevation": {@elevation.json()},
+      "pointings": [{pointings.join(", ")}]
+    }
+    """
+}
+
+fn Sketch.sent(self, axis: AxisSketch, counts: List<Int>) -> PlainAxis {
+  PlainAxis {
+    counts,
+    counts_per_turn: axis.counts_per_turn,
+    modes: axis.plain_modes(),
+    tick_hz: @tick_hz(),
+  }
+}
+
+fn expect_command(axis: AxisSketch, sent: PlainAxis, from: Int, to: Int, command_end: Int) {
+  travel = axis.travel()
+  expect sent.counts[0] == travel.count(from)
+  expect sent.counts.all(count => travel.has_count(count))
+  expect command_end < sent.counts.size
+  expect sent.counts[command_end..].all(count => count == travel.count(to))
+
+  // Rounding adds less than one count to a speed, and less than two to a change of speed.
+  for tick in 0..sent.counts.size {
+    expect sent.speed(tick) * (to - from) >= 0
+    expect (sent.speed(tick).abs() - 1) * 360 * sent.tick_hz < axis.max_speed * axis.counts_per_turn
+    expect (sent.acceleration(tick).abs() - 2) * 360 * sent.tick_hz * sent.tick_hz
+      < axis.max_acceleration * axis.counts_per_turn
+  }
+}
+
+// Checks one shaper's trace of a move between two pairs of angles, and what the plan says of it.
+fn Sketch.expect_trial(self, trial: Trial, rows: [Row], from: (Int, Int), to: (Int, Int)) {
+  azimuth = @sent(@azimuth, rows.map(row => row.azimuth_count))
+  elevation = @sent(@elevation, rows.map(row => row.elevation_count))
+  expect_command(@azimuth, azimuth, from.0, to.0, trial.command_end)
+  expect_command(@elevation, elevation, from.1, to.1, trial.command_end)
+
+  scales = nine_scales(@error_percent)
+  for tick in [0, trial.command_end / 2, trial.command_end, rows.size - 1] {
+    error = azimuth.error(scales, tick).hypot(elevation.error(scales, tick))
+    expect rows[tick].tick == tick and rows[tick].error_arcsec.is_near(error, 1e-5)
+  }
+
+  hertz = (azimuth.modes + elevation.modes).map(mode => mode.hz * scales[0])
+  period = hertz.map(hz => (F64(@tick_hz()) / hz).ceil()).max() else 0.0
+  deadline = rows.size - 1 - (period.to_int() else panic("a period is under a second or two"))
+  steady = (rows.find_last_where(row => row.error_arcsec > @tolerance_arcsec()) else -1) + 1
+  expect trial.ready == if steady <= deadline { steady } else { none }
+
+  leftover = rows[deadline..].map(row => row.error_arcsec).max() else panic("it has a last row")
+  expect trial.leftover_arcsec.is_near(leftover, 1e-5)
+}
+
+test "any telescope's plan and traces agree with a plain model" (sketch: Sketch) {
+  set_time_limit(120s)
+  setup = parse(sketch.json())
+  planned = moves(setup)
+  var from = (Int(sketch.azimuth.start), Int(sketch.elevation.start))
+  for at, (bearing, elevation) in sketch.targets() {
+    winding = sketch.azimuth.travel().winding(from.0, bearing)
+    if not sketch.elevation.travel().low <= elevation <= sketch.elevation.travel().high {
+      expect planned[at].outcome is :out_of_reach(:elevation)
+    } else if winding is some(azimuth) {
+      :planned(comparison) = planned[at].outcome else panic("a pointing in reach is planned")
+      expect comparison.trials.size
+        == 1 + 4 * max(sketch.azimuth.modes.size, sketch.elevation.modes.size)
+
+      to = (azimuth, elevation)
+      sketch.expect_trial(comparison.best, traced_rows(setup, at + 1, none), from, to)
+      for trial in comparison.trials {
+        sketch.expect_trial(trial, traced_rows(setup, at + 1, trial.design.name()), from, to)
+      }
+
+      from = to
+    } else {
+      expect planned[at].outcome is :out_of_reach(:azimuth)
+    }
+  }
+}
