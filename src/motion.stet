@@ -33,6 +33,16 @@ pub spec fn Drive.allows_acceleration(self, counts: Int, scale: Int) -> Bool {
     <= @max_acceleration.units * @travel.counts_per_turn * scale
 }
 
+// Whether this many counts per tick is strictly below the speed limit.
+pub spec fn Drive.is_under_speed(self, counts: Int) -> Bool {
+  counts * turn * @tick_hz < @max_speed.units * @travel.counts_per_turn
+}
+
+// Whether this many counts per tick squared is strictly below the acceleration limit.
+pub spec fn Drive.is_under_acceleration(self, counts: Int) -> Bool {
+  counts * turn * @tick_hz * @tick_hz < @max_acceleration.units * @travel.counts_per_turn
+}
+
 fn ceil_div(amount: i128, divisor: i128) -> i128 { (amount + divisor - 1) / divisor }
 
 // Returns the widths of the two moving averages that make the quickest move over `distance` counts.
@@ -116,6 +126,10 @@ pub fn Motion.count_at(self, shaper: Shaper, tick: Size) -> Int {
   claim if tick >= @duration(shaper) { result == @target }
   claim 2 * (result * @scale() - @exact(shaper, tick)).abs() <= @scale()
 
+  // A half always rounds toward the target, so two ticks' roundings differ by under a count.
+  claim 2 * (result * @scale() - @exact(shaper, tick))
+    != if @target >= @start { -@scale() } else { @scale() }
+
   var progress: i128 = 0
   for at, impulse in shaper.impulses {
     invariant progress == blend(@curve, shaper.impulses[..at], tick)
@@ -147,4 +161,37 @@ pub proof fn keeps_to_limits(motion: Motion, shaper: Shaper, tick: Int) {
   scaled_bounds(curve.top, 0, bend.abs(), curve.max_bend * whole)
   smaller_is_allowed(motion.drive, distance, rise, motion.scale(), curve.max_rise, curve.top)
   smaller_is_allowed(motion.drive, distance, bend, motion.scale(), curve.max_bend, curve.top)
+}
+
+// The counts that are sent never step back, and exceed the speed limit by less than 1 count a tick.
+pub proof fn sent_speed(motion: Motion, shaper: Shaper, tick: Size) {
+  require tick >= 1
+
+  spec speed = motion.count_at(shaper, tick) - motion.count_at(shaper, tick - 1)
+  claim if motion.target >= motion.start { speed >= 0 } else { speed <= 0 }
+  claim motion.drive.is_under_speed(speed.abs() - 1)
+
+  keeps_to_limits(motion, shaper, tick)
+  blend_is_smooth(motion.curve, shaper.impulses, shaper.longest_delay, tick)
+  spec exact = motion.exact(shaper, tick) - motion.exact(shaper, tick - 1)
+  prove if motion.target >= motion.start { exact >= 0 } else { exact <= 0 }
+  prove (speed * motion.scale() - exact).abs() < motion.scale()
+  rounding_adds_less(motion.drive, speed, exact, motion.scale(), 1)
+}
+
+// They exceed the acceleration limit by less than 2 counts a tick squared, starting from rest.
+pub proof fn sent_acceleration(motion: Motion, shaper: Shaper, tick: Size) {
+  require tick >= 1
+
+  spec speed = motion.count_at(shaper, tick) - motion.count_at(shaper, tick - 1)
+  spec speed_before = motion.count_at(shaper, tick - 1) - motion.count_at(shaper, max(tick - 2, 0))
+  claim motion.drive.is_under_acceleration((speed - speed_before).abs() - 2)
+
+  keeps_to_limits(motion, shaper, tick)
+  blend_is_smooth(motion.curve, shaper.impulses, shaper.longest_delay, -1)
+  blend_is_smooth(motion.curve, shaper.impulses, shaper.longest_delay, 0)
+  spec exact =
+    motion.exact(shaper, tick) - 2 * motion.exact(shaper, tick - 1) + motion.exact(shaper, tick - 2)
+  prove ((speed - speed_before) * motion.scale() - exact).abs() < 2 * motion.scale()
+  rounding_adds_less(motion.drive, speed - speed_before, exact, motion.scale(), 2)
 }

@@ -75,6 +75,15 @@ test "a shaped move goes one way, within its limits, and ends on its count" (
   expect changes(changes(counts)).all(change => change.abs() <= 101)
 }
 
+// The example's azimuth, whose limits are 1491.3 counts a tick and 0.75 a tick squared.
+test "rounding to whole counts can pass the limits, by as much as the claims allow" {
+  travel = Travel { ..fine.travel, counts_per_turn: 1 << 28 }
+  motion = Motion(Drive { ..fine, travel, tick_hz: 1000, ramp_ticks: 200 }, 180, 204.6)
+  speeds = changes(motion.counts(Design.cancel(:ei, 1).tune(modes, 0.05, 1000)))
+  expect speeds.max() == 1492
+  expect changes(speeds).max() == 2 and changes(speeds).min() == -2
+}
+
 test "a move of too many ticks is refused" {
   expect Motion(Drive { ..fine, max_speed: 0.000000001 }, 0, 20) fails TooLong {}
   expect Motion(Drive { ..fine, max_acceleration: 0.000000001 }, 0, 20) fails TooLong {}

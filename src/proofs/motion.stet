@@ -72,5 +72,33 @@ proof fn rounds_within(distance: Int, progress: Int, scale: Int) {
   claim 0 <= gone <= distance
   claim if progress == 0 { gone == 0 }
   claim if progress == scale { gone == distance }
-  claim 2 * (gone * scale - progress * distance).abs() <= scale
+  claim -scale < 2 * (gone * scale - progress * distance) <= scale
+}
+
+// If `sent` is less than `slack` counts from `exact / scale`, it passes a limit by less than that.
+proof fn rounding_adds_less(drive: Drive, sent: Int, exact: Int, scale: Int, slack: Int) {
+  require scale >= 1, (sent * scale - exact).abs() < slack * scale
+
+  claim if drive.allows_speed(exact, scale) { drive.is_under_speed(sent.abs() - slack) }
+  claim if drive.allows_acceleration(exact, scale) {
+    drive.is_under_acceleration(sent.abs() - slack)
+  }
+
+  spec per_second = turn * drive.tick_hz
+  spec counts = drive.travel.counts_per_turn
+  prove (sent.abs() - slack) * scale < exact.abs()
+  under_ratio(per_second, drive.max_speed.units * counts, sent.abs() - slack, exact.abs(), scale)
+  under_ratio(
+    per_second * drive.tick_hz,
+    drive.max_acceleration.units * counts,
+    sent.abs() - slack,
+    exact.abs(),
+    scale,
+  )
+}
+
+proof fn under_ratio(factor: Int, limit: Int, value: Int, part: Int, scale: Int) {
+  require factor >= 1, scale >= 1, value * scale < part
+
+  claim if factor * part <= limit * scale { factor * value < limit }
 }
