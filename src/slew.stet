@@ -37,11 +37,31 @@ pub fn Slew.new(setup: Setup, leg: Leg, tried: [Candidate]) -> Slew {
       and result.elevation.follows(setup.elevation.drive, leg.from.elevation, leg.to.elevation)
   }
 
+  // Every command ends in time for the whole wait, and the longest has no more than that.
+  claim if succeeds {
+    every candidate in tried {
+      result.command_end(candidate) + setup.settle_ticks <= result.deadline
+    }
+  }
+
+  claim if succeeds and not tried.is_empty() {
+    any candidate in tried {
+      result.command_end(candidate) + setup.settle_ticks == result.deadline
+    }
+  }
+
   azimuth = Motion(setup.azimuth.drive, leg.from.azimuth, leg.to.azimuth)
   elevation = Motion(setup.elevation.drive, leg.from.elevation, leg.to.elevation)
 
   var longest = 0
-  for candidate in tried {
+  for at, candidate in tried {
+    invariant every done in 0..at { both_end(azimuth, elevation, tried[done]) <= longest }
+    invariant if at == 0 {
+      longest == 0
+    } else {
+      any done in 0..at { both_end(azimuth, elevation, tried[done]) == longest }
+    }
+
     longest = max(longest, both_end(azimuth, elevation, candidate))
   }
 
@@ -49,6 +69,19 @@ pub fn Slew.new(setup: Setup, leg: Leg, tried: [Candidate]) -> Slew {
   last_tick = deadline + slowest_period(setup)
   if last_tick > max_ticks { fail TooLong {} }
   Slew { azimuth, elevation, deadline, last_tick }
+}
+
+// The tick at which both axes' commands have ended.
+pub fn Slew.command_end(self, candidate: Candidate) -> Int {
+  claim result >= 0
+  claim every tick: Size {
+    if tick >= result {
+      @azimuth.count_at(candidate.azimuth, tick) == @azimuth.target
+        and @elevation.count_at(candidate.elevation, tick) == @elevation.target
+    }
+  }
+
+  both_end(@azimuth, @elevation, candidate)
 }
 
 fn both_end(azimuth: Motion, elevation: Motion, candidate: Candidate) -> Int {
@@ -114,6 +147,7 @@ pub data Trial { design: Design, command_end: Int, ready: Size?, leftover_arcsec
 pub fn Slew.trial(self, setup: Setup, candidate: Candidate) -> Trial {
   spec simulated = @errors(setup, candidate)
   claim result.design == candidate.design
+  claim result.command_end == @command_end(candidate)
 
   // The ready tick is the earliest that the image stays within tolerance from, up to the deadline.
   claim if result.ready is some(tick) {
@@ -130,7 +164,7 @@ pub fn Slew.trial(self, setup: Setup, candidate: Candidate) -> Trial {
   steady = steady_from(errors, setup.tolerance_arcsec)
   Trial {
     design: candidate.design,
-    command_end: both_end(@azimuth, @elevation, candidate),
+    command_end: @command_end(candidate),
     ready: if steady <= @deadline { steady } else { none },
     leftover_arcsec: errors[@deadline..].max() else panic("the deadline is simulated"),
   }
