@@ -15,7 +15,7 @@ pub data Setup {
   azimuth: Axis,
   elevation: Axis,
   pointings: List<Pointing>,
-}
+} where azimuth.drive.tick_hz == tick_hz and elevation.drive.tick_hz == tick_hz
 
 // `path` says where in the file the mistake is, as in "azimuth.modes[0].frequency_hz".
 pub data Invalid { path: Text, reason: Text }

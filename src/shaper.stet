@@ -50,6 +50,11 @@ pub fn Design.name(self) -> Text {
 
 // Every design for up to this many modes, simplest first.
 pub fn designs(most_modes: Size) -> List<Design> {
+  claim result.first() == :unshaped
+  claim every kind: Kind {
+    every count in 1..=most_modes { result.has(:cancel(kind, count)) }
+  }
+
   var all: List<Design> = [:unshaped]
   for mode_count in 1..=most_modes {
     for kind in Kind.all { all.push(:cancel(kind, mode_count)) }

@@ -2,7 +2,7 @@
 import ./motion { Motion, TooLong, max_ticks }
 import ./route { Leg, is_allowed }
 import ./setup { Axis, Setup }
-import ./shaper { Design, Shaper, designs }
+import ./shaper { Design, Kind, Shaper, designs }
 import ./structure { Structure }
 
 // One design, tuned to each axis's own modes.
@@ -10,6 +10,24 @@ pub data Candidate { design: Design, azimuth: Shaper, elevation: Shaper }
 
 // The shapers to try on this telescope, simplest first.
 pub fn candidates(setup: Setup) -> List<Candidate> {
+  claim result.first()?.design == :unshaped
+
+  // Every kind is tried on any number of either axis's modes.
+  claim every kind: Kind {
+    every count: Size {
+      if 1 <= count <= setup.azimuth.modes.size or 1 <= count <= setup.elevation.modes.size {
+        any candidate in result { candidate.design == :cancel(kind, count) }
+      }
+    }
+  }
+
+  claim every candidate in result {
+    candidate.azimuth
+        == candidate.design.tune(setup.azimuth.modes, setup.frequency_error, setup.tick_hz)
+      and candidate.elevation
+        == candidate.design.tune(setup.elevation.modes, setup.frequency_error, setup.tick_hz)
+  }
+
   most_modes = max(setup.azimuth.modes.size, setup.elevation.modes.size)
   designs(most_modes).map(design => Candidate {
     design,
