@@ -1,7 +1,7 @@
 // Tries every shaper on every move, and picks the best.
 import parallel
 import ./motion { TooLong }
-import ./route { AxisName, Leg, legs }
+import ./route { AxisName, Leg, is_allowed, legs }
 import ./setup { Setup }
 import ./slew { Candidate, Slew, Trial, candidates }
 
@@ -56,18 +56,44 @@ pub fn Move.is_ready(self) -> Bool {
   @outcome is :planned(comparison) and comparison.best.ready is not none
 }
 
+fn outcome_of(setup: Setup, leg: Leg, tried: [Candidate]) -> Outcome {
+  require is_allowed(setup, leg.from), is_allowed(setup, leg.to), not tried.is_empty()
+
+  claim if leg.blocked_by is some(axis) {
+    succeeds and result is :out_of_reach(named) and named == axis
+  } else if Slew(setup, leg, tried) returns slew {
+    succeeds
+      and result is :planned(comparison)
+      and identical(comparison, compare(setup, slew, tried))
+  } else {
+    fails
+  }
+
+  if leg.blocked_by is some(axis) { return :out_of_reach(axis) }
+  :planned(compare(setup, Slew(setup, leg, tried), tried))
+}
+
 pub fn moves(setup: Setup) -> List<Move> {
+  claim if succeeds {
+    result.size == setup.pointings.size and every at, move in result {
+      move.number == at + 1
+        and move.name == setup.pointings[at].name
+        and move.leg == legs(setup)[at]
+        and identical(move.outcome, outcome_of(setup, move.leg, candidates(setup)))
+    }
+  }
+
+  // It only gives up on a move that's too long to simulate, and names that one.
+  claim if fails MoveTooLong { number } {
+    1 <= number <= setup.pointings.size
+      and outcome_of(setup, legs(setup)[number - 1], candidates(setup)) fails TooLong {}
+  }
+
   tried = candidates(setup)
   var planned = List<Move>()
   for at, leg in legs(setup) {
     number = at + 1
-    outcome: Outcome = if leg.blocked_by is some(axis) {
-      :out_of_reach(axis)
-    } else {
-      slew = Slew(setup, leg, tried) catch TooLong(_) { fail MoveTooLong { number } }
-      :planned(compare(setup, slew, tried))
-    }
-
+    outcome = outcome_of(setup, leg, tried) catch TooLong(_) { fail MoveTooLong { number } }
     planned.push(Move { number, name: setup.pointings[at].name, leg, outcome })
   }
 
