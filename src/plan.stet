@@ -5,13 +5,22 @@ import ./route { AxisName, Leg, is_allowed, legs }
 import ./setup { Setup }
 import ./slew { Candidate, Slew, Trial, candidates }
 
-// Every shaper's result on one move, and the winner.
-pub type Comparison { pub readonly trials: List<Trial>, pub readonly best: Trial }
-  claim any trial in @trials { identical(trial, @best) }
+// Every shaper's result on one move, and the winner with its place among them.
+pub type Comparison {
+  pub readonly trials: List<Trial>,
+  pub readonly best: Trial,
+  pub readonly best_at: Size,
+}
+  claim @best_at < @trials.size and identical(@trials[@best_at], @best)
 
   // If any shaper is ready then the best is, and no later.
   claim every trial in @trials {
     if trial.ready is some(tick) { @best.ready is some(best_tick) and best_tick <= tick }
+  }
+
+  // Of those that are ready at the same tick, the best is the first.
+  claim every at, trial in @trials {
+    if trial.ready is not none and trial.ready == @best.ready { @best_at <= at }
   }
 
 // If neither is ready, the better one is the one that's left ringing less.
@@ -35,7 +44,7 @@ fn Comparison.of(take trials: List<Trial>) -> Comparison {
     if beats(trial, trials[best]) { best = at }
   }
 
-  Comparison { best: trials[best], trials }
+  Comparison { best: trials[best], best_at: best, trials }
 }
 
 pub fn compare(setup: Setup, slew: Slew, tried: [Candidate]) -> Comparison {

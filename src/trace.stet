@@ -11,8 +11,40 @@ pub data NoTrace { reason: Text }
 
 pub type Trace { slew: Slew, candidate: Candidate, errors: List<F64> }
 
+fn named(tried: [Candidate], name: Str) -> Candidate {
+  claim fails == not any each in tried { each.design.name().equals_no_case_ascii(name) }
+  claim if succeeds {
+    tried.has(result) and result.design.name().equals_no_case_ascii(name)
+  }
+
+  tried.first_where(each => each.design.name().equals_no_case_ascii(name)) else {
+    names = tried.map(each => each.design.name()).join(", ")
+    fail NoTrace { reason: "there's no shaper {name}: choose from {names}" }
+  }
+}
+
 // Simulates move `number` under the shaper with this name, or else under its best one.
 pub fn Trace.new(setup: Setup, number: Int, shaper_name: Text?) -> Trace {
+  claim if succeeds { 1 <= number <= setup.pointings.size }
+  claim if succeeds {
+    (leg, tried) = (legs(setup)[number - 1], candidates(setup))
+    leg.blocked_by is none
+      and result.slew == Slew(setup, leg, tried)
+      and tried.has(result.candidate)
+      and identical(result.errors, result.slew.errors(setup, result.candidate))
+      and match shaper_name {
+        some(name) => result.candidate == named(tried, name)
+        none => result.candidate == tried[compare(setup, result.slew, tried).best_at]
+      }
+  }
+
+  // Any move that can be simulated is traced, under any shaper that was tried.
+  claim if 1 <= number <= setup.pointings.size {
+    (leg, tried) = (legs(setup)[number - 1], candidates(setup))
+    is_tried = shaper_name is not some(name) or named(tried, name) succeeds
+    if leg.blocked_by is none and Slew(setup, leg, tried) succeeds and is_tried { succeeds }
+  }
+
   if not 1 <= number <= setup.pointings.size {
     fail NoTrace {
       reason: "there's no move {number}: the file has {setup.pointings.size.with_noun("pointing")}",
@@ -26,10 +58,10 @@ pub fn Trace.new(setup: Setup, number: Int, shaper_name: Text?) -> Trace {
 
   tried = candidates(setup)
   slew = Slew(setup, leg, tried) catch TooLong(_) { fail MoveTooLong { number } }
-  name = shaper_name else compare(setup, slew, tried).best.design.name()
-  candidate = tried.first_where(each => each.design.name().equals_no_case_ascii(name)) else {
-    names = tried.map(each => each.design.name()).join(", ")
-    fail NoTrace { reason: "there's no shaper {name}: choose from {names}" }
+  candidate = if shaper_name is some(name) {
+    named(tried, name)
+  } else {
+    tried[compare(setup, slew, tried).best_at]
   }
 
   errors = slew.errors(setup, candidate)
