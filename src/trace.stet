@@ -1,10 +1,11 @@
 // One move, tick by tick: the command to send, and the error that's simulated.
 import io
 import ./motion { TooLong }
-import ./plan { MoveTooLong, compare }
+import ./plan { MoveTooLong, compare, moves }
 import ./route { legs }
 import ./setup { Setup }
-import ./slew { Candidate, Slew, candidates }
+import ./slew { Candidate, Slew, candidates, stays_within }
+import ./travel { turn }
 
 // What was asked for doesn't exist.
 pub data NoTrace { reason: Text }
@@ -68,11 +69,54 @@ pub fn Trace.new(setup: Setup, number: Int, shaper_name: Text?) -> Trace {
   Trace { slew, candidate, errors }
 }
 
+// The counts that are sent to the azimuth and the elevation at this tick.
+fn Trace.counts_at(self, tick: Size) -> (Int, Int) {
+  (
+    @slew.azimuth.count_at(@candidate.azimuth, tick),
+    @slew.elevation.count_at(@candidate.elevation, tick),
+  )
+}
+
 pub fn Trace.write_csv(self, add: fn([u8]) fails io.Error) {
   add("tick,azimuth_count,elevation_count,error_arcsec\n")
   for tick, error in @errors {
-    azimuth = @slew.azimuth.count_at(@candidate.azimuth, tick)
-    elevation = @slew.elevation.count_at(@candidate.elevation, tick)
+    (azimuth, elevation) = @counts_at(tick)
     add("{tick},{azimuth},{elevation},{error.to_fixed(6)}\n")
+  }
+}
+
+// No trace winds a cable past the file's limits.
+pub proof fn keeps_to_cables(setup: Setup, number: Int, shaper_name: Text?, tick: Size) {
+  claim if Trace(setup, number, shaper_name) returns traced {
+    (azimuth, elevation) = traced.counts_at(tick)
+    setup.azimuth.drive.travel.allows_count(azimuth)
+      and setup.elevation.drive.travel.allows_count(elevation)
+  }
+}
+
+// A trace starts where its leg does, and goes on until both axes are on their pointing's counts.
+pub proof fn reaches_its_pointing(setup: Setup, number: Int, shaper_name: Text?) {
+  claim if Trace(setup, number, shaper_name) returns traced {
+    (leg, pointing) = (legs(setup)[number - 1], setup.pointings[number - 1])
+    (azimuth, elevation) = (setup.azimuth.drive.travel, setup.elevation.drive.travel)
+    (first, last) = (traced.counts_at(0), traced.counts_at(traced.errors.size - 1))
+    first == (azimuth.count_at(leg.from.azimuth), elevation.count_at(leg.from.elevation))
+      and last == (azimuth.count_at(leg.to.azimuth), elevation.count_at(pointing.elevation))
+      and (leg.to.azimuth.units - pointing.azimuth.units) % turn == 0
+  }
+}
+
+// What the plan says of a move holds in its trace.
+pub proof fn keeps_to_plan(setup: Setup, number: Int, tick: Size) {
+  claim if moves(setup) returns planned and Trace(setup, number, none) returns traced {
+    last_tick = traced.errors.size - 1
+    planned[number - 1].outcome is :planned(comparison)
+      and comparison.best.design == traced.candidate.design
+      and comparison.best.command_end + setup.settle_ticks <= last_tick
+      and (tick < comparison.best.command_end
+        or traced.counts_at(tick) == traced.counts_at(last_tick))
+      and if comparison.best.ready is some(ready) {
+        ready <= last_tick and stays_within(traced.errors, setup.tolerance_arcsec, ready)
+      }
   }
 }
