@@ -30,6 +30,7 @@ spec fn Curve.window(self, tick: Int, width: Int) -> Int {
 // Goes all the way in one tick.
 pub fn Curve.jump() -> Curve {
   claim result.top == 1 and result.max_rise == 1 and result.max_bend == 1
+  claim result.duration() == 1
 
   Curve { heights: [0], top: 1, max_rise: 1, max_bend: 1 }
 }
@@ -49,6 +50,7 @@ pub fn Curve.smoothed(self, width: Int) -> Curve {
   require width >= 1
 
   claim result.top == @top * width
+  claim result.duration() == @duration() + width - 1
   claim result.max_rise == min(@top, @max_rise * width)
   claim result.max_bend == min(@max_rise, @max_bend * width)
 

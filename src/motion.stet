@@ -43,27 +43,54 @@ pub spec fn Drive.is_under_acceleration(self, counts: Int) -> Bool {
   counts * turn * @tick_hz * @tick_hz < @max_acceleration.units * @travel.counts_per_turn
 }
 
+// Whether averages of these two widths keep a move of `distance` counts within the limits.
+pub spec fn Drive.allows_widths(self, distance: Int, long: Int, short: Int) -> Bool {
+  long >= 1
+    and short >= 1
+    and @allows_speed(distance, long)
+    and @allows_acceleration(distance, long * short)
+}
+
 fn ceil_div(amount: i128, divisor: i128) -> i128 { (amount + divisor - 1) / divisor }
 
 // Returns the widths of the two moving averages that make the quickest move over `distance` counts.
 // It peaks at distance / long counts per tick, and at distance / (long × short) per tick squared.
 fn Drive.widths(self, distance: Size) -> (Int, Int) {
-  claim if succeeds {
-    (long, short) = result
-    long >= 1
-      and short >= 1
-      and @allows_speed(distance, long)
-      and @allows_acceleration(distance, long * short)
+  claim if succeeds { @allows_widths(distance, result.0, result.1) }
+
+  // If any two widths keep to the limits then there's an answer, and it's as quick.
+  claim every a in 1..=max_ticks {
+    every b in 1..=max_ticks {
+      if @allows_widths(distance, a, b) { succeeds and result.0 + result.1 <= a + b }
+    }
   }
 
   per_second = i128(distance) * turn * @tick_hz
   least_long = ceil_div(per_second, i128(@max_speed.units) * @travel.counts_per_turn)
   least_product =
     ceil_div(per_second * @tick_hz, i128(@max_acceleration.units) * @travel.counts_per_turn)
+  prove every a in 1..=max_ticks {
+    every b in 1..=max_ticks {
+      if @allows_widths(distance, a, b) {
+        least_long <= a and least_product <= a * b <= max_ticks * max_ticks
+      }
+    }
+  } by {
+    scaled_bounds(a, 1, b, max_ticks)
+  }
+
   if least_long > max_ticks or least_product > max_ticks * max_ticks { fail TooLong {} }
 
   product = max(Int(least_product), 1)
   long = max(Int(least_long), product.isqrt())
+  prove every a in 1..=max_ticks {
+    every b in 1..=max_ticks {
+      if @allows_widths(distance, a, b) { long + product.ceil_div(long) <= a + b }
+    }
+  } by {
+    squarest_is_quickest(product, product.isqrt(), long, product.ceil_div(long), a, b)
+  }
+
   (long, product.ceil_div(long))
 }
 
@@ -86,6 +113,16 @@ pub fn Motion.new(drive: Drive, from: Angle, to: Angle) -> Motion {
   require drive.travel.allows(from), drive.travel.allows(to)
 
   claim if succeeds { result.follows(drive, from, to) }
+
+  // A move is only refused if no widths are short enough, and no others would end it sooner.
+  spec distance = (drive.travel.count_at(to) - drive.travel.count_at(from)).abs()
+  claim every a in 1..=max_ticks {
+    every b in 1..=max_ticks {
+      if drive.allows_widths(distance, a, b) and a + b + drive.ramp_ticks <= max_ticks {
+        succeeds and result.curve.duration() <= a + b + drive.ramp_ticks - 2
+      }
+    }
+  }
 
   (start, target) = (drive.travel.count_at(from), drive.travel.count_at(to))
   (long, short) = drive.widths((target - start).abs())

@@ -68,6 +68,18 @@ pub fn Slew.new(setup: Setup, leg: Leg, tried: [Candidate]) -> Slew {
     }
   }
 
+  // It's only refused if one of its parts is, or if they add up to too many ticks.
+  claim if Motion(setup.azimuth.drive, leg.from.azimuth, leg.to.azimuth) returns across
+      and Motion(setup.elevation.drive, leg.from.elevation, leg.to.elevation) returns up
+      and slowest_period(setup) returns period
+      and not tried.is_empty() {
+    fails == any candidate in tried {
+      both_end(across, up, candidate) + setup.settle_ticks + period > max_ticks
+    }
+  }
+
+  claim if succeeds { result.last_tick == result.deadline + slowest_period(setup) }
+
   azimuth = Motion(setup.azimuth.drive, leg.from.azimuth, leg.to.azimuth)
   elevation = Motion(setup.elevation.drive, leg.from.elevation, leg.to.elevation)
 

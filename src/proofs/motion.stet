@@ -102,3 +102,24 @@ proof fn under_ratio(factor: Int, limit: Int, value: Int, part: Int, scale: Int)
 
   claim if factor * part <= limit * scale { factor * value < limit }
 }
+
+// Of the widths whose product is large enough, the nearest to a square have the least sum.
+proof fn squarest_is_quickest(product: Int, root: Int, long: Int, short: Int, a: Int, b: Int) {
+  require 1 <= root <= long, root * root <= product < (root + 1) * (root + 1)
+  require (short - 1) * long < product <= a * b, a >= 1, b >= 1, long == root or long <= a
+
+  claim long + short <= a + b
+
+  if long == root {
+    prove 4 * product <= (a + b) * (a + b)
+    prove short <= root + 2
+    prove a + b >= 2 * root
+    prove if short == root + 1 { a + b > 2 * root }
+    prove if short == root + 2 { a + b > 2 * root + 1 }
+  } else if b <= long {
+    prove (a - long) * (long - b) >= 0
+    prove (short - 1) * long < (a + b - long) * long
+  } else {
+    prove short <= long
+  }
+}
