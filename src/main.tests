@@ -52,6 +52,36 @@ test "a move that's out of reach or never ready makes the exit code 1" with scen
   })
 }
 
+test "one such move is enough, and the others are still shown" with scenarios {
+  file = telescope([("behind", 300.0, 45.0), ("here", 260.0, 45.0), ("long", 10.0, 45.0)])
+    .replace("-270", "0")
+    .replace(`_arcsec": 2`, `_arcsec": 0.001`)
+  table_text = """
+    move  pointing   azimuth       turn  elevation  shaper  command s  ready s
+       1  behind           -          -          -  -               -        -  past the azimuth limits
+       2  here      260.0000     0.0000    45.0000  none        0.000    0.000
+       3  long       10.0000  -250.0000    45.0000  EI-1       15.160        -  long way, for the cables; not ready
+    """
+
+  with_file(file, () => {
+    listed = run_command("plan in.json")
+    expect listed.exit_code == 1 and listed.stdout.starts_with(table_text)
+  })
+}
+
+test "a move is ready if its best shaper is, though the others aren't" with scenarios {
+  with_file(telescope([("near", 250.0, 48.0)]).replace(`settle_s": 10`, `settle_s": 0`), () => {
+    listed = run_command("plan in.json --all")
+    expect listed.exit_code == 0 and listed.stdout.count("not ready") == 3
+  })
+}
+
+test "--all lists the shapers that tied too" with scenarios {
+  with_file(telescope([("here", 260.0, 45.0)]), () => {
+    expect run_command("plan in.json --all").stdout.count(" 0.000    0.000\n") == 5
+  })
+}
+
 test "bad input is explained, with exit code 2" with scenarios {
   file = telescope([("far", 100.0, 45.0)])
   with_file(file.replace("260", "300"), () => {
@@ -117,5 +147,16 @@ test "a trace of something that isn't there is refused" with scenarios {
     expect run_command("trace in.json 2") == refusal("move 2 is past the elevation limits")
     expect run_command("trace in.json 1 --shaper ZV-2")
       == refusal("there's no shaper ZV-2: choose from none, ZV-1, ZVD-1, EI-1, ZVDD-1")
+  })
+}
+
+test "a trace names the azimuth's limits, or a move that's too long" with scenarios {
+  file = telescope([("behind", 300.0, 45.0), ("far", 100.0, 45.0)])
+    .replace("-270", "0")
+    .replace(`_s": 20`, `_s": 0.001`)
+  with_file(file, () => {
+    expect run_command("trace in.json 1") == refusal("move 1 is past the azimuth limits")
+    expect run_command("trace in.json 2")
+      == refusal("move 2 needs more than 5,000,000 ticks to simulate")
   })
 }

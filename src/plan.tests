@@ -25,6 +25,7 @@ test "the soonest wins, and a tie goes to the simplest" {
 
 test "if none is ready, the quietest wins" {
   expect winner([trial(:zv, none, 5.0), trial(:zvd, none, 2.0), trial(:ei, none, 3.0)]) == "ZVD-1"
+  expect winner([trial(:zv, none, 2.0), trial(:zvd, none, 2.0)]) == "ZV-1"
 }
 
 test "a tighter tolerance or a larger frequency error calls for a longer shaper" {
