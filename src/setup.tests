@@ -32,6 +32,33 @@ test "a ramp takes at least one tick" {
   expect parse(with_change(`"ramp_s": 0.1`, `"ramp_s": 0`)).elevation.drive.ramp_ticks == 1
 }
 
+test "times and angles are rounded to the nearest" {
+  (seconds, ticks) = each(("0.104", 10), ("0.106", 11))
+  expect parse(with_change(`"ramp_s": 0.1`, "\"ramp_s\": {seconds}")).elevation.drive.ramp_ticks
+    == ticks
+  expect parse(with_change("260", "1.0000000006")).azimuth.start == 1.000000001
+}
+
+test "a mode at exactly half the tick rate is refused" {
+  exact = with_change(`percent": 5`, `percent": 0`)
+  expect parse(exact.replace("3.4", "49.999")) succeeds
+  expect parse(exact.replace("3.4", "50")) fails Invalid {
+    path: "elevation.modes[0].frequency_hz",
+    ..,
+  }
+}
+
+test "limits that are exactly a count apart are accepted" {
+  expect complaint(`1296000, "min_deg": 15, "max_deg": 90`, `360, "min_deg": 45, "max_deg": 46`)
+    == "accepted"
+}
+
+// Every move would be ready at once.
+test "an infinite tolerance is refused" {
+  infinite = each("1e999", "Infinity", `"Infinity"`, `"inf"`)
+  expect parse(with_change(`_arcsec": 2`, "_arcsec\": {infinite}")) fails Invalid { .. }
+}
+
 test "a mistake is named by its place in the file" {
   expect complaint("260", "271") == "azimuth.start_deg: must be from min_deg to max_deg"
   expect complaint(`"max_deg": 90`, each(`"max_deg": 10`, `"max_deg": 15.0001`))

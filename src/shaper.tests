@@ -59,6 +59,36 @@ test "the strongest mode is cancelled first, and one that moves nothing never is
   expect Design.cancel(:zv, 3).tune(modes, 0.05, 100).longest_delay == 35
 }
 
+// At twice the frequency, a mode needs four times the coupling to be as strong.
+test "a mode's strength falls with the square of its frequency" {
+  (coupling, delay) = each((3.9, 50), (4.1, 25))
+  modes = [Mode { ..two_hz, frequency_hz: 1.0 }, Mode { ..two_hz, coupling }]
+  expect Design.cancel(:zv, 1).tune(modes, 0.05, 100).longest_delay == delay
+}
+
+test "EI leaves as much ringing in the middle of any error band as at its edges" {
+  frequency_error = each(0.02, 0.1, 0.3)
+  shaper = Design.cancel(:ei, 1).tune([two_hz], frequency_error, 1000)
+  edge = 2.0 * (1.0 + each(-1.0, 1.0) * frequency_error)
+  expect shaper.leaves(edge, 0.0, 1000).is_near(shaper.leaves(2.0, 0.0, 1000), 1e-5)
+}
+
+// Half periods of 30, 20 and 10 ticks, so the first mode's copy lands with the other two's.
+test "three modes are cancelled, and copies that land on one tick add up" {
+  modes = [2.0, 3.0, 6.0].map(hz => Mode { ..two_hz, frequency_hz: hz })
+  shaper = Design.cancel(:zv, 3).tune(modes, 0.05, 120)
+  expect shaper.pairs() == [
+    (0, 125_000),
+    (10, 125_000),
+    (20, 125_000),
+    (30, 250_000),
+    (40, 125_000),
+    (50, 125_000),
+    (60, 125_000),
+  ]
+  for mode in modes { expect shaper.leaves(mode.frequency_hz, 0.0, 120) < 1e-9 }
+}
+
 test "a mode that's too damped to ring adds no delay" {
   modes = [Mode { frequency_hz: 0.001, damping_ratio: 0.9999999999999999 }]
   expect Design.cancel(each(Kind.all), 1).tune(modes, 0.05, 1_000_000).pairs() == [(0, 1_000_000)]

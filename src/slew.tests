@@ -77,6 +77,15 @@ test "the slowest period may be on either axis" {
   expect slowest_period(each(setup, swapped)) == 85
 }
 
+test "with no modes, the simulation stops at the deadline" {
+  setup = parse(one_move())
+  expect slowest_period(Setup {
+    ..setup,
+    azimuth: Axis { ..setup.azimuth, modes: [] },
+    elevation: Axis { ..setup.elevation, modes: [] },
+  }) == 0
+}
+
 test "a telescope that's already there is ready at once" {
   expect trials(telescope([("here", -100.0, 45.0)]))
     .all(trial => trial.ready == 0 and trial.command_end == 0)

@@ -22,6 +22,11 @@ test "half a turn goes toward the middle, and upward from the middle" {
   expect wide.nearest_winding(0, 180) == 180
 }
 
+test "the middle of the travel needn't be at 0" {
+  expect Travel { ..wide, low: -100, high: 500 }.nearest_winding(150, 330) == 330
+  expect Travel { ..wide, low: -500, high: 100 }.nearest_winding(-150, 30) == -330
+}
+
 test "a bearing in the gap of a short travel can't be reached" {
   expect Travel { low: -100, high: 100, counts_per_turn: 3600 }.nearest_winding(0, 180) is none
 }
