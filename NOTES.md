@@ -1,6 +1,13 @@
 # Notes
 
 ## Open questions
+- **Should "ready" hold at every frequency in the error band?** SPEC.md only says "slightly wrong", and
+  nine frequencies are tried. A lightly damped mode can ring many times the tolerance between them
+  (README.md has figures). Closing that takes steps finer than the damping ratio, so it would make
+  planning slower and ready times later, and no number of steps covers an undamped mode.
+- **Must the counts themselves keep to the acceleration limit?** They're rounded from a curve that
+  does. On the example's azimuth the limit is 0.75 counts a tick squared, which no whole counts could
+  move within, and they change speed by up to 2. A drive that checks each tick would need to allow that.
 - **Is the tolerance measured on the sky or at the axes?** SPEC.md doesn't say. The error is
   `hypot(azimuth error, elevation error)`, with no `cos(elevation)` factor. That's the safer reading:
   with the factor, a telescope near the zenith would be "ready" while it still turned and spun the image.
@@ -12,10 +19,11 @@
 ## Rules that must always hold
 1. The cables are never wound past their limit, at any tick, even when the other way is shorter.
 2. A move takes the shortest way that the cables allow, and is refused only if there's none.
-3. Every command ends exactly on the target's encoder count.
+3. Every command ends exactly on the target's encoder count, by the time that's reported.
 4. Shaper delays are whole controller ticks, and a shaper's copies add up to exactly one move.
 5. No move asks an axis for more than its speed or acceleration limit, apart from rounding each
-   position to a whole count.
+   position to a whole count. That adds less than 1 count a tick to the speed, and less than 2 counts
+   a tick squared to the acceleration.
 6. From the ready time on, the image stays within tolerance for the rest of the simulation, at every
    wrong frequency that's tried.
 7. No shaper that was tried is ready sooner than the one that's reported.

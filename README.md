@@ -48,6 +48,23 @@ It's JSON, as in [examples/night.json](examples/night.json). Fields with no defa
 
 One move's simulation can have up to 5,000,000 ticks, which is 83 minutes at 1 kHz.
 
+## How far to trust a ready time
+
+Each mode is tried at nine frequencies across the error band, and "ready" holds for every mix of
+those. **At a frequency in between, the image can be many times the tolerance from its target, and
+the program puts no bound on it.** The less damped a mode is, the more easily it hides between them.
+
+| Telescope | Least damping | Worst error after the ready time, at any frequency that was swept |
+|-|-|-|
+| The example, on 300 random moves | 1% | over the tolerance on 54, by at most 6% |
+| One like it at 100 Hz, ±10% and 0.05 arcsec, on 506 random moves that were called ready | 0.5% | over on 470, by at most 58% |
+| A move whose rounding to counts keeps time with a mode | 0.5% | 3 times the tolerance |
+| The same move | 0.1% | 11 times the tolerance |
+
+These are the worst that were found, and not limits. The first two rows were measured once, by a
+separate simulation of 401 frequencies for each mode. src/trace.tests has the last two, and one move
+of the second telescope, which reaches 0.073 arcsec if every frequency is 2.2% high.
+
 ## What's proved
 
 - The azimuth goes the shortest way that the cables allow. A pointing is refused only if it can't
@@ -65,7 +82,6 @@ One move's simulation can have up to 5,000,000 ticks, which is 83 minutes at 1 k
 ## What's only tested
 
 - That the simulated error is right. It's compared with a plain integration of masses on springs.
-  Each mode is tried at nine frequencies, so one in between can ring somewhat more.
 - That the shapers cancel ringing, and that a long move reaches the speed and acceleration limits.
 - Reading the file, passing each move from the route to the simulation, and printing the results.
 

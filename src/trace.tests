@@ -2,7 +2,8 @@
 import csv
 import ./model { PlainAxis, PlainMode, PlainTravel, Row, nine_scales }
 import ./plan { moves }
-import ./setup { parse }
+import ./samples { telescope }
+import ./setup { Axis, parse }
 import ./slew { Trial }
 
 fn traced_rows(setup: Setup, number: Int, shaper_name: Text?) -> List<Row> {
@@ -168,4 +169,78 @@ test "any telescope's plan and traces agree with a plain model" (sketch: Sketch)
       expect planned[at].outcome is :out_of_reach(:azimuth)
     }
   }
+}
+
+// The rest pin what README.md says of the frequencies between the nine that are tried.
+
+fn plain_axis(axis: Axis, counts: List<Int>) -> PlainAxis {
+  PlainAxis {
+    counts,
+    counts_per_turn: axis.drive.travel.counts_per_turn,
+    modes: axis.modes.map(mode => PlainMode {
+      hz: mode.frequency_hz,
+      damping: mode.damping_ratio,
+      coupling: mode.coupling,
+    }),
+    tick_hz: axis.drive.tick_hz,
+  }
+}
+
+// Returns the first move's ready tick, and its worst error in the half second from then if every
+// frequency is really multiplied by `scale`.
+fn when_ready(file: Str, scale: F64) -> (Int, F64) {
+  setup = parse(file)
+  :planned(comparison) = moves(setup)[0].outcome else panic("it's in reach")
+  ready = comparison.best.ready else panic("it's called ready")
+  rows = traced_rows(setup, 1, none)
+  azimuth = plain_axis(setup.azimuth, rows.map(row => row.azimuth_count))
+  elevation = plain_axis(setup.elevation, rows.map(row => row.elevation_count))
+
+  var worst = 0.0
+  for tick in ready..ready + setup.tick_hz / 2 {
+    worst = max(worst, azimuth.error([scale], tick).hypot(elevation.error([scale], tick)))
+  }
+
+  (ready, worst)
+}
+
+test "a frequency that isn't tried can ring half as much again as the tolerance" {
+  file = `
+    {
+      "tick_hz": 100, "tolerance_arcsec": 0.05, "frequency_error_percent": 10, "max_settle_s": 20,
+      "azimuth": {
+        "counts_per_turn": 268435456, "min_deg": -270, "max_deg": 270, "start_deg": 180,
+        "max_speed_deg_s": 2, "max_acceleration_deg_s2": 1,
+        "modes": [
+          {"frequency_hz": 2.13, "damping_ratio": 0.005, "coupling": 0.7},
+          {"frequency_hz": 4.33, "damping_ratio": 0.02, "coupling": 0.2}
+        ]
+      },
+      "elevation": {
+        "counts_per_turn": 268435456, "min_deg": 15, "max_deg": 89.5, "start_deg": 60,
+        "max_speed_deg_s": 1, "max_acceleration_deg_s2": 0.5,
+        "modes": [
+          {"frequency_hz": 3.11, "damping_ratio": 0.005, "coupling": 0.6},
+          {"frequency_hz": 5.41, "damping_ratio": 0.02, "coupling": 0.25}
+        ]
+      },
+      "pointings": [{"name": "star", "azimuth_deg": 208.954, "elevation_deg": 58.957}]
+    }
+    `
+
+  (ready, worst) = when_ready(file, 1.022)
+  expect ready == 3626 and worst.is_near(0.073, 0.0005)
+}
+
+// The azimuth cruises at 36.0213 counts a tick, so it takes an extra count 2.13 times a second.
+// That shakes a 2.1 Hz mode that's really 1.43% high, and no shaper helps, since rounding comes
+// last.
+test "or eleven times the tolerance, if the rounding to counts keeps time with it" {
+  (damping, arcseconds) = each(("0.005", 29.8), ("0.001", 115.2))
+  file = telescope([("star", 159.9407, 45.0)])
+    .replace(`2, "frequency_error_percent": 5`, `10, "frequency_error_percent": 10`)
+    .replace(`_s": 20`, `_s": 1.000593`)
+    .replace("0.02", damping)
+  (_, worst) = when_ready(file, 1.0143)
+  expect worst.is_near(arcseconds, 0.1)
 }
