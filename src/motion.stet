@@ -75,8 +75,6 @@ fn Drive.widths(self, distance: Size) -> (Int, Int) {
         least_long <= a and least_product <= a * b <= max_ticks * max_ticks
       }
     }
-  } by {
-    scaled_bounds(a, 1, b, max_ticks)
   }
 
   if least_long > max_ticks or least_product > max_ticks * max_ticks { fail TooLong {} }
@@ -129,7 +127,6 @@ pub fn Motion.new(drive: Drive, from: Angle, to: Angle) -> Motion {
   if long + short + drive.ramp_ticks > max_ticks { fail TooLong {} }
 
   curve = Curve.jump().smoothed(long).smoothed(short).smoothed(drive.ramp_ticks)
-  prove curve.top == long * short * drive.ramp_ticks
 
   // So the ramp raises neither peak: they're at most 1 / long and 1 / (long × short) of the top.
   prove curve.max_rise <= short * drive.ramp_ticks and curve.max_bend <= drive.ramp_ticks
@@ -195,7 +192,6 @@ pub proof fn keeps_to_limits(motion: Motion, shaper: Shaper, tick: Int) {
     blend(curve, shaper.impulses, tick - 1) - blend(curve, shaper.impulses, tick - 2)
   spec bend = rise - rise_before
   blend_is_smooth(curve, shaper.impulses, shaper.longest_delay, tick)
-  scaled_bounds(curve.top, 0, bend.abs(), curve.max_bend * whole)
   smaller_is_allowed(motion.drive, distance, rise, motion.scale(), curve.max_rise, curve.top)
   smaller_is_allowed(motion.drive, distance, bend, motion.scale(), curve.max_bend, curve.top)
 }
@@ -211,7 +207,6 @@ pub proof fn sent_speed(motion: Motion, shaper: Shaper, tick: Size) {
   keeps_to_limits(motion, shaper, tick)
   blend_is_smooth(motion.curve, shaper.impulses, shaper.longest_delay, tick)
   spec exact = motion.exact(shaper, tick) - motion.exact(shaper, tick - 1)
-  prove if motion.target >= motion.start { exact >= 0 } else { exact <= 0 }
   prove (speed * motion.scale() - exact).abs() < motion.scale()
   rounding_adds_less(motion.drive, speed, exact, motion.scale(), 1)
 }
@@ -226,9 +221,10 @@ pub proof fn sent_acceleration(motion: Motion, shaper: Shaper, tick: Size) {
 
   keeps_to_limits(motion, shaper, tick)
   blend_is_smooth(motion.curve, shaper.impulses, shaper.longest_delay, -1)
-  blend_is_smooth(motion.curve, shaper.impulses, shaper.longest_delay, 0)
   spec exact =
     motion.exact(shaper, tick) - 2 * motion.exact(shaper, tick - 1) + motion.exact(shaper, tick - 2)
+
+  // Each position is off by up to half a count, and the middle one of the three counts twice.
   prove ((speed - speed_before) * motion.scale() - exact).abs() < 2 * motion.scale()
   rounding_adds_less(motion.drive, speed - speed_before, exact, motion.scale(), 2)
 }

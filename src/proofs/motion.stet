@@ -86,7 +86,6 @@ proof fn rounding_adds_less(drive: Drive, sent: Int, exact: Int, scale: Int, sla
 
   spec per_second = turn * drive.tick_hz
   spec counts = drive.travel.counts_per_turn
-  prove (sent.abs() - slack) * scale < exact.abs()
   under_ratio(per_second, drive.max_speed.units * counts, sent.abs() - slack, exact.abs(), scale)
   under_ratio(
     per_second * drive.tick_hz,
@@ -109,17 +108,4 @@ proof fn squarest_is_quickest(product: Int, root: Int, long: Int, short: Int, a:
   require (short - 1) * long < product <= a * b, a >= 1, b >= 1, long == root or long <= a
 
   claim long + short <= a + b
-
-  if long == root {
-    prove 4 * product <= (a + b) * (a + b)
-    prove short <= root + 2
-    prove a + b >= 2 * root
-    prove if short == root + 1 { a + b > 2 * root }
-    prove if short == root + 2 { a + b > 2 * root + 1 }
-  } else if b <= long {
-    prove (a - long) * (long - b) >= 0
-    prove (short - 1) * long < (a + b - long) * long
-  } else {
-    prove short <= long
-  }
 }
