@@ -67,23 +67,44 @@ of the second telescope, which reaches 0.073 arcsec if every frequency is 2.2% h
 
 ## What's proved
 
-- The azimuth goes the shortest way that the cables allow. A pointing is refused only if it can't
-  be reached within the limits, and each move starts where the last one ended.
-- Under any shaper, the count at every tick is within the cable limits, and between the start and
+The proofs begin with the file's values once they're read, and end with the numbers that are about to
+be printed. They say nothing of a run that crashes.
+
+- The azimuth goes the shortest way that the cables allow. A pointing is called out of reach only if
+  it can't be reached within the limits, and each move starts where the last one ended.
+- Under any shaper, the count at every tick is within the cable limits, and never steps away from
   the target.
-- A command begins on its start count and ends exactly on the target count, which is the nearest
-  one to the pointing that's within the limits.
+- A command begins on its start count. From the reported command end, both axes are exactly on their
+  target counts, which are the nearest to the pointing that are within the limits. The simulation
+  goes on for at least `max_settle_s` after that.
 - A shaper's delays are whole ticks, and its weights add up to exactly 1.
-- Each count is within half a count of a curve that keeps to the speed and acceleration limits.
+- Each count is within half a count of a curve that keeps to the speed and acceleration limits. So
+  the counts that are sent can pass the speed limit, but by less than 1 count a tick, and the
+  acceleration limit, but by less than 2 counts a tick squared. That's a lot for a fast controller:
+  the example's azimuth changes speed by 2 counts in a tick, where its limit is 0.75.
 - The ready tick is the first from which the simulated error stays within tolerance to the end. A
   shaper is called not ready only if there's no such tick by the deadline.
-- No shaper that was tried is ready sooner than the best one.
+- Every move in reach is tried unshaped, and under each kind of shaper for every number of either
+  axis's modes, tuned to each axis's own. None of those is ready sooner than the best one.
+- `plan` has a move for each pointing, in order, with that move's own route and trials. `trace` gives
+  the same move, under the shaper that's named or else the best one. The best one's trace keeps to
+  the plan's command end and ready time.
+- A move is refused as too long only if an axis's curve, or the whole simulation, comes to about
+  5,000,000 ticks or more, or if the slowest mode's period is refused. Working that out is only
+  tested.
 
 ## What's only tested
 
-- That the simulated error is right. It's compared with a plain integration of masses on springs.
-- That the shapers cancel ringing, and that a long move reaches the speed and acceleration limits.
-- Reading the file, passing each move from the route to the simulation, and printing the results.
+- That the simulated error is right. It's compared with a plain integration of masses on springs,
+  and on generated telescopes whose axes differ, with a plain model of the whole plan.
+- The period of the slowest mode, which is how far the simulation runs past the deadline.
+- That the shapers cancel ringing, and which modes they choose.
+- That a long move reaches the speed and acceleration limits, and that a command ends when its last
+  copy does, and no later.
+- Which way half a turn goes, and which shaper is shown if none is ready.
+- Reading the file, printing the results, and the exit code.
 
-That tuning a shaper gives delays and weights in range is checked on every call, and the program
-stops if it doesn't.
+## What's checked at run time
+
+That tuning a shaper gives delays and weights in range is checked on every call, and so is that both
+axes have the file's tick rate. The program stops if either fails.
