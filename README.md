@@ -61,9 +61,10 @@ the program puts no bound on it.** The less damped a mode is, the more easily it
 | A move whose rounding to counts keeps time with a mode | 0.5% | 3 times the tolerance |
 | The same move | 0.1% | 11 times the tolerance |
 
-These are the worst that were found, and not limits. The first two rows were measured once, by a
-separate simulation of 401 frequencies for each mode. src/trace.tests has the last two, and one move
-of the second telescope, which reaches 0.073 arcsec if every frequency is 2.2% high.
+These are examples and not limits, and an undamped mode can do worse. The first two rows were
+measured once, by a separate simulation of 401 frequencies for each mode. src/trace.tests has the
+last two, and one move of the second telescope, which reaches 0.073 arcsec if every frequency is
+2.2% high.
 
 ## What's proved
 
