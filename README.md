@@ -78,7 +78,8 @@ be printed. They say nothing of a run that crashes.
 - A command begins on its start count. From the reported command end, both axes are exactly on their
   target counts, which are the nearest to the pointing that are within the limits. The simulation
   goes on for at least `max_settle_s` after that.
-- A shaper's delays are whole ticks, and its weights add up to exactly 1.
+- A shaper's delays are whole ticks, and its weights add up to exactly 1. A command is the weighted
+  sum of those delayed copies of one move, rounded to counts.
 - Each count is within half a count of a curve that keeps to the speed and acceleration limits. So
   the counts that are sent can pass the speed limit, but by less than 1 count a tick, and the
   acceleration limit, but by less than 2 counts a tick squared. That's a lot for a fast controller:
@@ -93,6 +94,8 @@ be printed. They say nothing of a run that crashes.
 - A move is refused as too long only if an axis's curve, or the whole simulation, comes to about
   5,000,000 ticks or more, or if the slowest mode's period is refused. Working that out is only
   tested.
+- The work of simulating an axis under a shaper grows with its ticks times its modes. The shaper's
+  copies only add to that, and don't multiply it.
 
 ## What's only tested
 

@@ -1,4 +1,12 @@
-fn Curve.listed(self) -> List<Int> { List.filled_by(@duration() + 1, tick => @at(tick)) }
+import ./shaper { Design }
+import ./structure { Mode }
+
+fn Curve.listed(self) -> List<i128> { List.filled_by(@duration() + 1, tick => @at(tick)) }
+
+test "a shaper's stairs rise by each copy's weight, in the tick after its delay" {
+  zvd = Design.cancel(:zvd, 1).tune([Mode { frequency_hz: 1.0, damping_ratio: 0.0 }], 0.0, 4)
+  expect Curve.stairs(zvd).listed() == [0, 250_000, 250_000, 750_000, 750_000, 1_000_000]
+}
 
 test "one average of a jump is a ramp" {
   expect Curve.jump().smoothed(4).listed() == [0, 1, 2, 3, 4]

@@ -1,11 +1,12 @@
-// One axis's move, and the encoder count that it commands at each tick under a shaper.
-import ./curve { Curve }
+// One axis's move, and its command under a shaper: the encoder count to send at each tick.
+import cost
+import ./curve { Curve, begun }
 import ./shaper { Impulse, Shaper, whole }
 import ./travel { Angle, Count, Degrees, Travel, turn }
 
 part proofs/motion
 
-// The most ticks in one move. A longer curve's heights could overflow.
+// The most ticks in one move. A longer command's arithmetic could overflow.
 pub const max_ticks = 5_000_000
 
 pub type TickRate = Int where 1 <= it <= 1_000_000
@@ -92,15 +93,16 @@ fn Drive.widths(self, distance: Size) -> (Int, Int) {
   (long, product.ceil_div(long))
 }
 
+// A move between two counts, and the widths of the averages that keep it within the drive's limits.
 pub type Motion {
   pub readonly drive: Drive,
   pub readonly start: Count,
   pub readonly target: Count,
-  curve: Curve,
+  long: Size,
+  short: Size,
 }
   claim @drive.travel.allows_count(@start) and @drive.travel.allows_count(@target)
-  claim @drive.allows_speed((@target - @start) * @curve.max_rise, @curve.top)
-  claim @drive.allows_acceleration((@target - @start) * @curve.max_bend, @curve.top)
+  claim @drive.allows_widths(@target - @start, @long, @short)
 
 // Whether this is the drive's move between the counts of these two angles.
 pub spec fn Motion.follows(self, drive: Drive, from: Angle, to: Angle) -> Bool {
@@ -117,7 +119,7 @@ pub fn Motion.new(drive: Drive, from: Angle, to: Angle) -> Motion {
   claim every a in 1..=max_ticks {
     every b in 1..=max_ticks {
       if drive.allows_widths(distance, a, b) and a + b + drive.ramp_ticks <= max_ticks {
-        succeeds and result.curve.duration() <= a + b + drive.ramp_ticks - 2
+        succeeds and result.unshaped_duration() <= a + b + drive.ramp_ticks - 2
       }
     }
   }
@@ -125,106 +127,157 @@ pub fn Motion.new(drive: Drive, from: Angle, to: Angle) -> Motion {
   (start, target) = (drive.travel.count_at(from), drive.travel.count_at(to))
   (long, short) = drive.widths((target - start).abs())
   if long + short + drive.ramp_ticks > max_ticks { fail TooLong {} }
-
-  curve = Curve.jump().smoothed(long).smoothed(short).smoothed(drive.ramp_ticks)
-
-  // So the ramp raises neither peak: they're at most 1 / long and 1 / (long × short) of the top.
-  prove curve.max_rise <= short * drive.ramp_ticks and curve.max_bend <= drive.ramp_ticks
-  proof smaller_is_allowed(drive, target - start, curve.max_rise, curve.top, 1, long)
-  proof smaller_is_allowed(drive, target - start, curve.max_bend, curve.top, 1, long * short)
-  Motion { drive, start, target, curve }
+  Motion { drive, start, target, long, short }
 }
+
+fn Motion.unshaped_duration(self) -> Int { @long + @short + @drive.ramp_ticks - 2 }
 
 // The tick at which the command has ended.
 pub fn Motion.duration(self, shaper: Shaper) -> Int {
-  if @start == @target { 0 } else { @curve.duration() + shaper.longest_delay }
+  if @start == @target { 0 } else { @unshaped_duration() + shaper.longest_delay }
 }
 
-// The weighted sum of the curve's delayed copies.
-spec fn blend(curve: Curve, impulses: [Impulse], tick: Int) -> Int {
-  impulses.sum(impulse => impulse.weight * curve.height(tick - impulse.delay))
+// A move under one shaper. It has gone the same share of the way as its curve has.
+pub type Command {
+  pub readonly drive: Drive,
+  pub readonly start: Count,
+  pub readonly target: Count,
+  curve: Curve,
+}
+  claim @drive.travel.allows_count(@start) and @drive.travel.allows_count(@target)
+  claim @drive.allows_speed((@target - @start) * @curve.max_rise, @curve.top)
+  claim @drive.allows_acceleration((@target - @start) * @curve.max_bend, @curve.top)
+
+// The height of one copy of a move: a jump of 1, under a moving average of each of these widths.
+spec fn one_copy(widths: [Int], tick: Int) -> Int {
+  claim if tick <= 0 { result == 0 }
+
+  width = widths.last() else return if tick >= 1 { 1 } else { 0 }
+  range_list(0, width).sum(ago => one_copy(widths[..widths.size - 1], tick - ago))
 }
 
-pub spec fn Motion.scale(self) -> Int { @curve.top * whole }
+// The weighted sum of the delayed copies.
+spec fn blend(widths: [Int], impulses: [Impulse], tick: Int) -> Int {
+  claim if tick <= 0 { result == 0 }
+
+  impulses.sum(impulse => impulse.weight * one_copy(widths, tick - impulse.delay))
+}
+
+spec fn is_blend(curve: Curve, widths: [Int], impulses: [Impulse]) -> Bool {
+  every tick: Int { curve.height(tick) == blend(widths, impulses, tick) }
+}
+
+// Smoothing the shaper's stairs gives the same curve as adding up delayed copies of a smooth move,
+// and doesn't visit every copy at every tick.
+pub fn Motion.command(self, shaper: Shaper) -> Command {
+  claim result.drive == @drive and result.start == @start and result.target == @target
+  claim if @start != @target {
+    result.curve.duration() == @duration(shaper)
+      and is_blend(result.curve, [@drive.ramp_ticks, @short, @long], shaper.impulses)
+  }
+
+  claim cost.steps() <= 60 * (@duration(shaper) + 1 + shaper.impulses.size)
+
+  if @start == @target {
+    return Command { drive: @drive, start: @start, target: @target, curve: Curve.jump() }
+  }
+
+  // Any order gives the same curve. With the widest last, the ones before it stay small.
+  stairs = Curve.stairs(shaper)
+  ramped = stairs.smoothed(@drive.ramp_ticks)
+  eased = ramped.smoothed(@short)
+  curve = eased.smoothed(@long)
+
+  proof stairs_are_a_blend(stairs, shaper.impulses)
+  proof stays_a_blend(stairs, ramped, [], @drive.ramp_ticks, shaper.impulses)
+  proof stays_a_blend(ramped, eased, [@drive.ramp_ticks], @short, shaper.impulses)
+  proof stays_a_blend(eased, curve, [@drive.ramp_ticks, @short], @long, shaper.impulses)
+
+  // So the ramp raises neither peak: they're at most 1 / long and 1 / (long × short) of the top.
+  prove curve.max_rise <= eased.top and curve.max_bend <= ramped.top
+  proof smaller_is_allowed(@drive, @target - @start, curve.max_rise, curve.top, 1, @long)
+  proof smaller_is_allowed(@drive, @target - @start, curve.max_bend, curve.top, 1, @long * @short)
+  Command { drive: @drive, start: @start, target: @target, curve }
+}
+
+pub spec fn Command.scale(self) -> Int { @curve.top }
 
 // The position before it's rounded to a count, multiplied by `scale`.
-pub spec fn Motion.exact(self, shaper: Shaper, tick: Int) -> Int {
-  @start * @scale() + (@target - @start) * blend(@curve, shaper.impulses, tick)
+pub spec fn Command.exact(self, tick: Int) -> Int {
+  @start * @scale() + (@target - @start) * @curve.height(tick)
 }
 
 // The encoder count that's commanded at this tick.
-pub fn Motion.count_at(self, shaper: Shaper, tick: Size) -> Int {
+pub fn Command.count_at(self, tick: Size) -> Int {
   claim @drive.travel.allows_count(result)
   claim min(@start, @target) <= result <= max(@start, @target)
   claim if tick == 0 { result == @start }
-  claim if tick >= @duration(shaper) { result == @target }
-  claim 2 * (result * @scale() - @exact(shaper, tick)).abs() <= @scale()
+  claim if tick >= @curve.duration() { result == @target }
+  claim 2 * (result * @scale() - @exact(tick)).abs() <= @scale()
 
   // A half always rounds toward the target, so two ticks' roundings differ by under a count.
-  claim 2 * (result * @scale() - @exact(shaper, tick))
+  claim 2 * (result * @scale() - @exact(tick))
     != if @target >= @start { -@scale() } else { @scale() }
 
-  var progress: i128 = 0
-  for at, impulse in shaper.impulses {
-    invariant progress == blend(@curve, shaper.impulses[..at], tick)
-
-    progress += i128(impulse.weight) * @curve.at(tick - impulse.delay)
-  }
-
-  scale = i128(@curve.top) * whole
-  proof blend_is_smooth(@curve, shaper.impulses, shaper.longest_delay, tick)
+  (progress, scale) = (@curve.at(tick), @curve.top)
   proof rounds_within((@target - @start).abs(), progress, scale)
   gone = Int((progress * (@target - @start).abs() + scale / 2) / scale)
   if @target >= @start { @start + gone } else { @start - gone }
 }
 
-// Whatever the shaper, the position that `count_at` rounds keeps to the drive's limits.
-pub proof fn keeps_to_limits(motion: Motion, shaper: Shaper, tick: Int) {
-  spec speed = motion.exact(shaper, tick) - motion.exact(shaper, tick - 1)
-  spec speed_before = motion.exact(shaper, tick - 1) - motion.exact(shaper, tick - 2)
-  claim motion.drive.allows_speed(speed, motion.scale())
-  claim motion.drive.allows_acceleration(speed - speed_before, motion.scale())
+// The position that `count_at` rounds keeps to the drive's limits.
+pub proof fn keeps_to_limits(command: Command, tick: Int) {
+  spec speed = command.exact(tick) - command.exact(tick - 1)
+  spec speed_before = command.exact(tick - 1) - command.exact(tick - 2)
+  claim command.drive.allows_speed(speed, command.scale())
+  claim command.drive.allows_acceleration(speed - speed_before, command.scale())
 
-  spec curve = motion.curve
-  spec distance = motion.target - motion.start
-  spec rise = blend(curve, shaper.impulses, tick) - blend(curve, shaper.impulses, tick - 1)
-  spec rise_before =
-    blend(curve, shaper.impulses, tick - 1) - blend(curve, shaper.impulses, tick - 2)
-  spec bend = rise - rise_before
-  blend_is_smooth(curve, shaper.impulses, shaper.longest_delay, tick)
-  smaller_is_allowed(motion.drive, distance, rise, motion.scale(), curve.max_rise, curve.top)
-  smaller_is_allowed(motion.drive, distance, bend, motion.scale(), curve.max_bend, curve.top)
+  spec curve = command.curve
+  spec distance = command.target - command.start
+  smaller_is_allowed(
+    command.drive,
+    distance,
+    curve.rise(tick),
+    curve.top,
+    curve.max_rise,
+    curve.top,
+  )
+  smaller_is_allowed(
+    command.drive,
+    distance,
+    curve.bend(tick),
+    curve.top,
+    curve.max_bend,
+    curve.top,
+  )
 }
 
 // The counts that are sent never step back, and exceed the speed limit by less than 1 count a tick.
-pub proof fn sent_speed(motion: Motion, shaper: Shaper, tick: Size) {
+pub proof fn sent_speed(command: Command, tick: Size) {
   require tick >= 1
 
-  spec speed = motion.count_at(shaper, tick) - motion.count_at(shaper, tick - 1)
-  claim if motion.target >= motion.start { speed >= 0 } else { speed <= 0 }
-  claim motion.drive.is_under_speed(speed.abs() - 1)
+  spec speed = command.count_at(tick) - command.count_at(tick - 1)
+  claim if command.target >= command.start { speed >= 0 } else { speed <= 0 }
+  claim command.drive.is_under_speed(speed.abs() - 1)
 
-  keeps_to_limits(motion, shaper, tick)
-  blend_is_smooth(motion.curve, shaper.impulses, shaper.longest_delay, tick)
-  spec exact = motion.exact(shaper, tick) - motion.exact(shaper, tick - 1)
-  prove (speed * motion.scale() - exact).abs() < motion.scale()
-  rounding_adds_less(motion.drive, speed, exact, motion.scale(), 1)
+  keeps_to_limits(command, tick)
+  spec exact = command.exact(tick) - command.exact(tick - 1)
+  prove (speed * command.scale() - exact).abs() < command.scale()
+  rounding_adds_less(command.drive, speed, exact, command.scale(), 1)
 }
 
 // They exceed the acceleration limit by less than 2 counts a tick squared, starting from rest.
-pub proof fn sent_acceleration(motion: Motion, shaper: Shaper, tick: Size) {
+pub proof fn sent_acceleration(command: Command, tick: Size) {
   require tick >= 1
 
-  spec speed = motion.count_at(shaper, tick) - motion.count_at(shaper, tick - 1)
-  spec speed_before = motion.count_at(shaper, tick - 1) - motion.count_at(shaper, max(tick - 2, 0))
-  claim motion.drive.is_under_acceleration((speed - speed_before).abs() - 2)
+  spec speed = command.count_at(tick) - command.count_at(tick - 1)
+  spec speed_before = command.count_at(tick - 1) - command.count_at(max(tick - 2, 0))
+  claim command.drive.is_under_acceleration((speed - speed_before).abs() - 2)
 
-  keeps_to_limits(motion, shaper, tick)
-  blend_is_smooth(motion.curve, shaper.impulses, shaper.longest_delay, -1)
-  spec exact =
-    motion.exact(shaper, tick) - 2 * motion.exact(shaper, tick - 1) + motion.exact(shaper, tick - 2)
+  keeps_to_limits(command, tick)
+  spec exact = command.exact(tick) - 2 * command.exact(tick - 1) + command.exact(tick - 2)
 
   // Each position is off by up to half a count, and the middle one of the three counts twice.
-  prove ((speed - speed_before) * motion.scale() - exact).abs() < 2 * motion.scale()
-  rounding_adds_less(motion.drive, speed - speed_before, exact, motion.scale(), 2)
+  prove ((speed - speed_before) * command.scale() - exact).abs() < 2 * command.scale()
+  rounding_adds_less(command.drive, speed - speed_before, exact, command.scale(), 2)
 }

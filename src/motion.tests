@@ -19,7 +19,8 @@ const modes = [
 fn tuned(design: Design) -> Shaper { design.tune(modes, 0.05, 100) }
 
 fn Motion.counts(self, shaper: Shaper) -> List<Int> {
-  List.filled_by(@duration(shaper) + 3, tick => @count_at(shaper, tick))
+  command = @command(shaper)
+  List.filled_by(@duration(shaper) + 3, tick => command.count_at(tick))
 }
 
 fn changes(values: [Int]) -> List<Int> {
@@ -46,13 +47,12 @@ test "the ramp builds the acceleration up evenly" {
 
 test "a shaped command is the mean of its delayed copies" {
   motion = Motion(fine, 0, 1)
-  (plain, zv) = (
-    tuned(:unshaped),
-    Design.cancel(:zv, 1).tune([Mode { frequency_hz: 2.0, damping_ratio: 0.0 }], 0.0, 100),
+  plain = motion.command(tuned(:unshaped))
+  zv = motion.command(
+    Design.cancel(:zv, 1).tune([Mode { frequency_hz: 2.0, damping_ratio: 0.0 }], 0.0, 100)
   )
   for tick in 25..250 {
-    expect 2 * motion.count_at(zv, tick)
-      == motion.count_at(plain, tick) + motion.count_at(plain, tick - 25)
+    expect 2 * zv.count_at(tick) == plain.count_at(tick) + plain.count_at(tick - 25)
   }
 }
 
@@ -102,5 +102,5 @@ test "the largest distance on the tallest curve doesn't overflow" {
 
   motion = Motion(drive, -7200, 7200)
   expect motion.duration(tuned(:unshaped)) > max_ticks - 1000
-  expect motion.count_at(tuned(:unshaped), max_ticks) == 20 << 36
+  expect motion.command(tuned(:unshaped)).count_at(max_ticks) == 20 << 36
 }

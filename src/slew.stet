@@ -107,8 +107,8 @@ pub fn Slew.command_end(self, candidate: Candidate) -> Int {
   claim result >= 0
   claim every tick: Size {
     if tick >= result {
-      @azimuth.count_at(candidate.azimuth, tick) == @azimuth.target
-        and @elevation.count_at(candidate.elevation, tick) == @elevation.target
+      @azimuth.command(candidate.azimuth).count_at(tick) == @azimuth.target
+        and @elevation.command(candidate.elevation).count_at(tick) == @elevation.target
     }
   }
 
@@ -151,10 +151,11 @@ fn axis_errors(
   start = F64(motion.start - motion.target)
   var structure = Structure.at_rest(axis.modes, setup.frequency_error, setup.tick_hz, start)
 
+  command = motion.command(shaper)
   var errors = List<F64>()
   errors.reserve(last_tick + 1)
   for tick in 0..=last_tick {
-    offset = F64(motion.count_at(shaper, tick) - motion.target)
+    offset = F64(command.count_at(tick) - motion.target)
     errors.push(structure.advance(offset) * arcseconds)
   }
 

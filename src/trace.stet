@@ -1,6 +1,6 @@
 // One move, tick by tick: the command to send, and the error that's simulated.
 import io
-import ./motion { TooLong }
+import ./motion { Command, TooLong }
 import ./plan { MoveTooLong, compare, moves }
 import ./route { legs }
 import ./setup { Setup }
@@ -10,7 +10,13 @@ import ./travel { turn }
 // What was asked for doesn't exist.
 pub data NoTrace { reason: Text }
 
-pub type Trace { slew: Slew, candidate: Candidate, errors: List<F64> }
+pub type Trace {
+  slew: Slew,
+  candidate: Candidate,
+  azimuth: Command,
+  elevation: Command,
+  errors: List<F64>,
+}
 
 fn named(tried: [Candidate], name: Str) -> Candidate {
   claim fails == not any each in tried { each.design.name().equals_no_case_ascii(name) }
@@ -32,6 +38,8 @@ pub fn Trace.new(setup: Setup, number: Int, shaper_name: Text?) -> Trace {
     leg.blocked_by is none
       and result.slew == Slew(setup, leg, tried)
       and tried.has(result.candidate)
+      and result.azimuth == result.slew.azimuth.command(result.candidate.azimuth)
+      and result.elevation == result.slew.elevation.command(result.candidate.elevation)
       and identical(result.errors, result.slew.errors(setup, result.candidate))
       and match shaper_name {
         some(name) => result.candidate == named(tried, name)
@@ -66,15 +74,14 @@ pub fn Trace.new(setup: Setup, number: Int, shaper_name: Text?) -> Trace {
   }
 
   errors = slew.errors(setup, candidate)
-  Trace { slew, candidate, errors }
+  azimuth = slew.azimuth.command(candidate.azimuth)
+  elevation = slew.elevation.command(candidate.elevation)
+  Trace { slew, candidate, azimuth, elevation, errors }
 }
 
 // The counts that are sent to the azimuth and the elevation at this tick.
 fn Trace.counts_at(self, tick: Size) -> (Int, Int) {
-  (
-    @slew.azimuth.count_at(@candidate.azimuth, tick),
-    @slew.elevation.count_at(@candidate.elevation, tick),
-  )
+  (@azimuth.count_at(tick), @elevation.count_at(tick))
 }
 
 pub fn Trace.write_csv(self, add: fn([u8]) fails io.Error) {

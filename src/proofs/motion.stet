@@ -1,32 +1,72 @@
 part of motion
 
-// A weighted sum of delayed copies of a curve is as smooth as the curve.
-proof fn blend_is_smooth(curve: Curve, impulses: [Impulse], longest_delay: Int, tick: Int) {
-  require every impulse in impulses { impulse.delay <= longest_delay }
+proof fn stairs_are_a_blend(stairs: Curve, impulses: [Impulse]) {
+  require every tick: Int { stairs.height(tick) == begun(impulses, tick) }
 
-  spec weight = impulses.sum(impulse => impulse.weight)
-  spec here = blend(curve, impulses, tick)
-  spec rise = here - blend(curve, impulses, tick - 1)
-  spec rise_before = blend(curve, impulses, tick - 1) - blend(curve, impulses, tick - 2)
-  claim 0 <= here <= curve.top * weight
-  claim if tick <= 0 { here == 0 }
-  claim if tick >= curve.duration() + longest_delay { here == curve.top * weight }
-  claim 0 <= rise <= curve.max_rise * weight
-  claim (rise - rise_before).abs() <= curve.max_bend * weight
+  claim is_blend(stairs, [], impulses)
+}
 
-  if impulses.last() is some(last) {
-    blend_is_smooth(curve, impulses[..impulses.size - 1], longest_delay, tick)
-    spec at = tick - last.delay
-    scaled_bounds(last.weight, 0, curve.height(at), curve.top)
-    scaled_bounds(last.weight, 0, curve.rise(at), curve.max_rise)
-    scaled_bounds(last.weight, -curve.max_bend, curve.bend(at), curve.max_bend)
+// The average of a blend of copies is the blend of their averages.
+proof fn stays_a_blend(
+  curve: Curve,
+  smoothed: Curve,
+  widths: [Int],
+  width: Int,
+  impulses: [Impulse],
+) {
+  require width >= 0, is_blend(curve, widths, impulses)
+  require every tick: Int { smoothed.height(tick) == curve.window(tick, width) }
+
+  claim is_blend(smoothed, widths + [width], impulses)
+
+  prove every tick: Int {
+    smoothed.height(tick) == blend(widths + [width], impulses, tick)
+  } by {
+    window_is_a_blend(curve, widths, width, impulses, tick)
   }
 }
 
-proof fn scaled_bounds(factor: Int, low: Int, value: Int, high: Int) {
-  require factor >= 0, low <= value <= high
+proof fn window_is_a_blend(
+  curve: Curve,
+  widths: [Int],
+  width: Int,
+  impulses: [Impulse],
+  tick: Int,
+) {
+  require width >= 0, tick <= Int.max_value(), is_blend(curve, widths, impulses)
 
-  claim factor * low <= factor * value <= factor * high
+  claim curve.window(tick, width) == blend(widths + [width], impulses, tick)
+
+  blend_widens(widths, width, impulses, tick)
+  if width > 0 { window_is_a_blend(curve, widths, width - 1, impulses, tick) }
+}
+
+// An average that's one tick wider takes in one more tick of the blend.
+proof fn blend_widens(widths: [Int], width: Int, impulses: [Impulse], tick: Int) {
+  require width >= 0
+
+  claim blend(widths + [width], impulses, tick)
+    == if width == 0 {
+      0
+    } else {
+      blend(widths + [width - 1], impulses, tick) + blend(widths, impulses, tick - width + 1)
+    }
+
+  if impulses.last() is some(last) {
+    blend_widens(widths, width, impulses[..impulses.size - 1], tick)
+    copy_widens(widths, width, tick - last.delay)
+  }
+}
+
+proof fn copy_widens(widths: [Int], width: Int, tick: Int) {
+  require width >= 0
+
+  claim one_copy(widths + [width], tick)
+    == if width == 0 {
+      0
+    } else {
+      one_copy(widths + [width - 1], tick) + one_copy(widths, tick - width + 1)
+    }
 }
 
 // If one ratio is within the drive's limits, so is any that's no larger.
