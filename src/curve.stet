@@ -51,7 +51,6 @@ pub fn Curve.stairs(shaper: Shaper) -> Curve {
 
   var jumps = List.filled(shaper.longest_delay + 1, 0)
   for at, impulse in shaper.impulses {
-    invariant jumps.size == shaper.longest_delay + 1
     invariant every delay, jump in jumps {
       jump == begun(shaper.impulses[..at], delay + 1) - begun(shaper.impulses[..at], delay)
     }

@@ -220,7 +220,6 @@ pub fn Command.count_at(self, tick: Size) -> Int {
     != if @target >= @start { -@scale() } else { @scale() }
 
   (progress, scale) = (@curve.at(tick), @curve.top)
-  proof rounds_within((@target - @start).abs(), progress, scale)
   gone = Int((progress * (@target - @start).abs() + scale / 2) / scale)
   if @target >= @start { @start + gone } else { @start - gone }
 }

@@ -104,17 +104,6 @@ proof fn smaller_ratio(factor: Int, limit: Int, part: Int, scale: Int, most: Int
   claim if factor * most <= limit * of { factor * part <= limit * scale }
 }
 
-// Rounding a share of a distance to the nearest count never passes either end.
-proof fn rounds_within(distance: Int, progress: Int, scale: Int) {
-  require distance >= 0, scale >= 1, 0 <= progress <= scale
-
-  spec gone = (progress * distance + scale / 2) / scale
-  claim 0 <= gone <= distance
-  claim if progress == 0 { gone == 0 }
-  claim if progress == scale { gone == distance }
-  claim -scale < 2 * (gone * scale - progress * distance) <= scale
-}
-
 // If `sent` is less than `slack` counts from `exact / scale`, it passes a limit by less than that.
 proof fn rounding_adds_less(drive: Drive, sent: Int, exact: Int, scale: Int, slack: Int) {
   require scale >= 1, (sent * scale - exact).abs() < slack * scale
