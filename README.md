@@ -33,9 +33,9 @@ It's JSON, as in [examples/night.json](examples/night.json). Fields with no defa
 | Field | Meaning | Default |
 |-|-|-|
 | `tick_hz` | controller ticks per second, up to 1,000,000 | |
-| `tolerance_arcsec` | how far the image may be from its target | |
+| `tolerance_arcsec` | how far the image may be from its target, which is the pointing's nearest count | |
 | `frequency_error_percent` | how wrong a measured frequency may be | 5 |
-| `max_settle_s` | how long to wait for the image after the command | 30 |
+| `max_settle_s` | how long to wait for the image, from the end of the longest shaper's command | 30 |
 | `pointings` | a list, each with `name`, `azimuth_deg` and `elevation_deg` | |
 | `azimuth`, `elevation` | the two axes, each with the fields below | |
 | `counts_per_turn` | encoder counts in 360°, up to 2^36. Count 0 is at 0° | |
@@ -65,6 +65,16 @@ These are examples and not limits, and an undamped mode can do worse. The first 
 measured once, by a separate simulation of 401 frequencies for each mode. src/trace.tests has the
 last two, and one move of the second telescope, which reaches 0.073 arcsec if every frequency is
 2.2% high.
+
+"Ready" also says nothing of the time between ticks, or after the simulation ends. These were measured
+once, by a separate simulation:
+
+- With a 20 Hz controller, the example goes over the tolerance between ticks on 18 of 100 random
+  moves, by at most 9%. At 100 Hz and 1 kHz, it didn't.
+- Two close modes can cancel each other at first, and add up later. Give the example's azimuth modes
+  at 2.1 and 2.12 Hz, with 0.2% damping and couplings of 0.5 and -0.5. At 200 Hz, with no frequency
+  error and a wait of 5 s, a 0.007° move is called ready at 0.79 s, and later rings at 1.5 times the
+  tolerance. With the default wait of 30 s, another shaper is chosen.
 
 ## What's proved
 
@@ -107,6 +117,7 @@ be printed. They say nothing of a run that crashes.
   copy does, and no later.
 - Which way half a turn goes, and which shaper is shown if none is ready.
 - Reading the file, printing the results, and the exit code.
+- That tuning and tracing a shaper of thousands of copies is quick.
 
 ## What's checked at run time
 
