@@ -104,8 +104,6 @@ be printed. They say nothing of a run that crashes.
 - A move is refused as too long only if an axis's curve, or the whole simulation, comes to about
   5,000,000 ticks or more, or if the slowest mode's period is refused. Working that out is only
   tested.
-- The work of simulating an axis under a shaper grows with its ticks times its modes. The shaper's
-  copies only add to that, and don't multiply it.
 
 ## What's only tested
 
@@ -117,7 +115,7 @@ be printed. They say nothing of a run that crashes.
   copy does, and no later.
 - Which way half a turn goes, and which shaper is shown if none is ready.
 - Reading the file, printing the results, and the exit code.
-- That tuning and tracing a shaper of thousands of copies is quick.
+- That `plan` and `trace` stay quick when many modes give a shaper thousands of copies.
 
 ## What's checked at run time
 

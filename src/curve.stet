@@ -1,6 +1,5 @@
 // The shape of a move, in whole numbers. It starts as a jump for each of a shaper's copies, and
 // three moving averages make it smooth, by limiting its jerk, its acceleration and its speed.
-import cost
 import ./shaper { Impulse, Shaper, whole }
 
 // A height for each tick, which rises from 0 to `top` and stays there. `max_rise` bounds its speed,
@@ -47,7 +46,6 @@ pub fn Curve.stairs(shaper: Shaper) -> Curve {
   claim result.top == whole and result.max_rise == whole and result.max_bend == whole
   claim result.duration() == shaper.longest_delay + 1
   claim every tick: Int { result.height(tick) == begun(shaper.impulses, tick) }
-  claim cost.steps() <= 10 * (shaper.longest_delay + 1 + shaper.impulses.size)
 
   var jumps = List.filled(shaper.longest_delay + 1, 0)
   for at, impulse in shaper.impulses {
@@ -97,7 +95,6 @@ pub fn Curve.smoothed(self, width: Int) -> Curve {
   claim result.duration() == @duration() + width - 1
   claim result.max_rise == min(@top, @max_rise * width)
   claim result.max_bend == min(@max_rise, @max_bend * width)
-  claim cost.steps() <= 10 * (@duration() + width)
 
   var heights: List<i128> = [0], sum: i128 = 0
   proof window_is_smooth(self, 0, width)

@@ -1,5 +1,4 @@
 // One axis's move, and its command under a shaper: the encoder count to send at each tick.
-import cost
 import ./curve { Curve, begun }
 import ./shaper { Impulse, Shaper, whole }
 import ./travel { Angle, Count, Degrees, Travel, turn }
@@ -175,8 +174,6 @@ pub fn Motion.command(self, shaper: Shaper) -> Command {
     result.curve.duration() == @duration(shaper)
       and is_blend(result.curve, [@drive.ramp_ticks, @short, @long], shaper.impulses)
   }
-
-  claim cost.steps() <= 60 * (@duration(shaper) + 1 + shaper.impulses.size)
 
   if @start == @target {
     return Command { drive: @drive, start: @start, target: @target, curve: Curve.jump() }

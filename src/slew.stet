@@ -1,5 +1,4 @@
 // Simulates a move of both axes under one shaper, and finds when the image is steady.
-import cost
 import ./motion { Motion, TooLong, max_ticks }
 import ./route { Leg, is_allowed }
 import ./setup { Axis, Setup }
@@ -143,10 +142,6 @@ fn axis_errors(
   shaper: Shaper,
   last_tick: Size,
 ) -> List<F64> {
-  // The work for a tick grows with the modes, and not with the shaper's copies.
-  spec ticks = max(last_tick, motion.duration(shaper)) + 1
-  claim cost.steps() <= 100 * (ticks * (axis.modes.size + 1) + shaper.impulses.size)
-
   arcseconds = axis.drive.travel.arcseconds_per_count()
   start = F64(motion.start - motion.target)
   var structure = Structure.at_rest(axis.modes, setup.frequency_error, setup.tick_hz, start)

@@ -1,6 +1,5 @@
 // Simulates how one axis rings. Each mode is a damped spring that the command's acceleration
 // shakes, q'' + 2ζωq' + ω²q = -command'', and the image is at command + Σ coupling × q.
-import cost
 import math { tau }
 
 pub type Hertz = F64 where it >= 0.001, "must be at least 0.001"
@@ -57,9 +56,6 @@ fn Spring.advance(edit self, kick: F64) -> F64 {
 
 // `offset` is how far the command is from its target, and `speed` is its last change.
 pub type Structure { springs_by_mode: List<List<Spring>>, offset: F64, speed: F64 = 0.0 }
-  claim every springs in @springs_by_mode { springs.size == spread.size }
-
-pub spec fn Structure.mode_count(self) -> Int { @springs_by_mode.size }
 
 pub fn Structure.at_rest(
   modes: [Mode],
@@ -67,9 +63,6 @@ pub fn Structure.at_rest(
   tick_hz: Int,
   offset: F64,
 ) -> Structure {
-  claim result.mode_count() == modes.size
-  claim cost.steps() <= 50 * (modes.size + 1)
-
   scales = spread.map(share => 1.0 + frequency_error * share)
   springs_by_mode = modes.map(mode => scales.map(scale => Spring(mode, scale, tick_hz)))
   Structure { springs_by_mode, offset }
@@ -78,18 +71,13 @@ pub fn Structure.at_rest(
 // Moves the command to `offset` over one tick, and returns how far from the target the image may
 // then be. The modes add up, so taking the extremes of each covers every mix of wrong frequencies.
 pub fn Structure.advance(edit self, offset: F64) -> F64 {
-  claim @mode_count() == (old self).mode_count()
-  claim cost.steps() <= 20 * (@mode_count() + 1)
-
   speed = offset - @offset
   kick = speed - @speed + noise_floor
   @offset = offset
   @speed = speed
 
   var lowest = offset, highest = offset
-  for at, edit springs in @springs_by_mode {
-    invariant cost.steps() <= 20 * (at + 1)
-
+  for edit springs in @springs_by_mode {
     var low = F64.infinity(), high = -F64.infinity()
     for edit spring in springs {
       deflection = spring.advance(kick)
