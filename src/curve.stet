@@ -57,7 +57,6 @@ pub fn Curve.stairs(shaper: Shaper) -> Curve {
   }
 
   var heights = List<i128>(), height = 0
-  proof begun_only_grows(shaper.impulses, shaper.longest_delay, 0)
   for tick, jump in jumps {
     invariant heights.size == tick and height == begun(shaper.impulses, tick)
     invariant every done in 0..tick { heights[done] == begun(shaper.impulses, done) }
