@@ -43,7 +43,7 @@ It's JSON, as in [examples/night.json](examples/night.json). Fields with no defa
 | `max_speed_deg_s`, `max_acceleration_deg_s2` | the drive's limits | |
 | `ramp_s` | how long the acceleration takes to build up | 0.2 |
 | `modes` | a list, each with the fields below | |
-| `frequency_hz`, `damping_ratio` | the natural frequency, and damping (2% is 0.02) | |
+| `frequency_hz`, `damping_ratio` | the natural frequency, and damping (2% is 0.02). With a frequency error, the damping must be at least 0.001 | |
 | `coupling` | how much of the mode's deflection shows in the image | 1 |
 
 One move's simulation can have up to 5,000,000 ticks, which is 83 minutes at 1 kHz.

@@ -2,7 +2,7 @@
 import csv
 import server/scenarios { CommandResult, run_command }
 import ./model { Row }
-import ./samples { telescope }
+import ./samples { one_star, telescope }
 
 fn with_file(contents: Str, scene: fn()) {
   scenarios.run(main, autostart: false, files: [("in.json", contents)], scene)
@@ -91,6 +91,38 @@ test "bad input is explained, with exit code 2" with scenarios {
     expect run_command("plan -", input: file.replace(`_s": 20`, `_s": 0.001`))
       == refusal("move 1 needs more than 5,000,000 ticks to simulate")
     expect run_command("plan").exit_code == 2
+  })
+}
+
+fn lightly_damped(error_percent: Int, damping: F64) -> Text {
+  one_star(
+    `"tick_hz": 100, "tolerance_arcsec": 0.05, "frequency_error_percent": ` + "{error_percent}",
+    (1 << 26, [(1.9, 0.01, 0.7)]),
+    (1 << 28, [(2.8, damping, 0.6)]),
+    (180.0, 50.8),
+  )
+}
+
+// Checks all that `plan` prints for a file with one move.
+fn expect_plan(file: Str, cells: Str) {
+  listed = run_command("plan -", input: file)
+  expect listed.exit_code == 0 and listed.stdout.lines().size == 2
+  expect listed.stdout.lines()[1].words().list().join(" ") == "1 star {cells}"
+}
+
+test "every command refuses damping under 0.001 with a frequency error" with scenarios {
+  with_file(lightly_damped(10, 0.0009), () => {
+    for command in ["plan in.json", "shapers in.json", "trace in.json 1"] {
+      expect run_command(command) == refusal(
+        "elevation.modes[0].damping_ratio: must be at least 0.001, unless frequency_error_percent is 0"
+      )
+    }
+  })
+}
+
+test "with no frequency error, an undamped mode is planned" with scenarios {
+  with_file("", () => {
+    expect_plan(lightly_damped(0, 0.0), "180.0000 0.0000 50.8000 ZVD-1 11.750 11.700")
   })
 }
 

@@ -32,3 +32,35 @@ pub fn lopsided(pointings: [(Str, F64, F64)]) -> Text {
     .replace(`1296000, "min_deg": 15`, `5184000, "min_deg": 15`)
     .replace(`0.5}]`, `0.5}, {"frequency_hz": 1.25, "damping_ratio": 0.01}]`)
 }
+
+// A telescope with the example's drives, and one move from 180, 60. `settings` are the file's first
+// fields, and each axis is its counts in a turn, and its modes' frequency, damping and coupling.
+pub fn one_star(
+  settings: Str,
+  azimuth: (Int, List<(F64, F64, F64)>),
+  elevation: (Int, List<(F64, F64, F64)>),
+  star: (F64, F64),
+) -> Text {
+  """
+    \{
+      {settings},
+      "azimuth": \{
+        "counts_per_turn": {azimuth.0}, "min_deg": -270, "max_deg": 270, "start_deg": 180,
+        "max_speed_deg_s": 2, "max_acceleration_deg_s2": 1, "modes": [{modes_json(azimuth.1)}]
+      },
+      "elevation": \{
+        "counts_per_turn": {elevation.0}, "min_deg": 15, "max_deg": 89.5, "start_deg": 60,
+        "max_speed_deg_s": 1, "max_acceleration_deg_s2": 0.5, "modes": [{modes_json(elevation.1)}]
+      },
+      "pointings": [\{"name": "star", "azimuth_deg": {star.0}, "elevation_deg": {star.1}}]
+    }
+    """
+}
+
+fn modes_json(modes: [(F64, F64, F64)]) -> Text {
+  listed = modes.map(((hz, damping, coupling)) => {
+    "\{\"frequency_hz\": {hz}, \"damping_ratio\": {damping}, \"coupling\": {coupling}}"
+  })
+
+  listed.join(", ")
+}

@@ -51,7 +51,14 @@ data AxisFile {
 
 data PointingFile { name: Text, azimuth_deg: FileAngle, elevation_deg: FileAngle }
 
+// The least damping that a mode may have if there's a frequency error.
+const least_damping = 0.001
+
 pub fn parse(source: [u8]) -> Setup {
+  claim if succeeds and result.frequency_error > 0.0 {
+    (result.azimuth.modes + result.elevation.modes).all(mode => mode.damping_ratio >= 0.001)
+  }
+
   file = json.decode_strict<SetupFile>(source, accepts_non_finite: false) catch e {
     if e.cause is :not_json and e.offset is some(offset) {
       line = source.first_items(offset).count(byte => byte == '\n') + 1
@@ -102,6 +109,14 @@ fn SetupFile.axis(self, axis: AxisFile, path: Str) -> Axis {
         path: "{path}.modes[{index}].frequency_hz",
         reason: "must be under half of tick_hz, with the frequency error added",
       }
+    }
+  }
+
+  if @frequency_error_percent > 0.0
+      and axis.modes.find_where(mode => mode.damping_ratio < least_damping) is some(index) {
+    fail Invalid {
+      path: "{path}.modes[{index}].damping_ratio",
+      reason: "must be at least {least_damping}, unless frequency_error_percent is 0",
     }
   }
 

@@ -48,6 +48,20 @@ test "a mode at exactly half the tick rate is refused" {
   }
 }
 
+test "damping under 0.001 is refused if there's any frequency error" {
+  (written, path) = each(("0.02", "azimuth"), ("0.03", "elevation"))
+  file = with_change(written, each("0", "0.00099999"))
+  expect parse(file.replace(`percent": 5`, `percent": 0`)) succeeds
+  expect parse(file.replace(`percent": 5`, each(`percent": 5`, `percent": 1e-9`))) fails Invalid {
+    path: "{path}.modes[0].damping_ratio",
+    reason: "must be at least 0.001, unless frequency_error_percent is 0",
+  }
+
+  expect complaint(written, "0.001") == "accepted"
+  expect complaint(written, "-0.1")
+    == "{path}.modes[0].damping_ratio: can't be negative, or under 0.001 with a frequency error"
+}
+
 test "limits that are exactly a count apart are accepted" {
   expect complaint(`1296000, "min_deg": 15, "max_deg": 90`, `360, "min_deg": 45, "max_deg": 46`)
     == "accepted"

@@ -3,7 +3,11 @@
 import math { tau }
 
 pub type Hertz = F64 where it >= 0.001, "must be at least 0.001"
-pub type DampingRatio = F64 where 0.0 <= it < 1.0, "must be from 0 to under 1 (2% is 0.02)"
+
+pub type DampingRatio = F64
+  where it >= 0.0, "can't be negative, or under 0.001 with a frequency error",
+    it < 1.0, "must be from 0 to under 1 (2% is 0.02)"
+
 pub type Coupling = F64 where -1e6 <= it <= 1e6, "must be from -1000000 to 1000000"
 
 // How far a real frequency may be from the measured one, as a fraction of it.

@@ -50,16 +50,16 @@ fn AxisSketch.travel(self) -> PlainTravel {
   PlainTravel { low: @start - @below, high: @start + @above, counts_per_turn: @counts_per_turn }
 }
 
-fn AxisSketch.plain_modes(self) -> List<PlainMode> {
+fn AxisSketch.plain_modes(self, least_damping: F64) -> List<PlainMode> {
   @modes.map(mode => PlainMode {
     hz: 1.1 + F64(mode.frequency) / 4.0,
-    damping: F64(mode.damping) / 100.0,
+    damping: max(F64(mode.damping) / 100.0, least_damping),
     coupling: 1.0 - F64(mode.coupling) / 10.0,
   })
 }
 
-fn AxisSketch.json(self) -> Text {
-  modes = @plain_modes().map(mode => {
+fn AxisSketch.json(self, least_damping: F64) -> Text {
+  modes = @plain_modes(least_damping).map(mode => {
     "\{\"frequency_hz\": {mode.hz}, \"damping_ratio\": {mode.damping}, \"coupling\": {mode.coupling}}"
   })
 
@@ -74,6 +74,11 @@ fn AxisSketch.json(self) -> Text {
 }
 
 fn Sketch.tick_hz(self) -> Int { 20 + @rate }
+
+fn Sketch.least_damping(self) -> F64 {
+  if @error_percent > 0 { 0.001 } else { 0.0 }
+}
+
 fn Sketch.tolerance_arcsec(self) -> F64 { 10.123 * F64(1 + @tolerance * @tolerance) }
 
 // An elevation is drawn as an offset from the start, so that most of them are within reach.
@@ -90,7 +95,8 @@ fn Sketch.json(self) -> Text {
     \{
       "tick_hz": {@tick_hz()}, "tolerance_arcsec": {@tolerance_arcsec()},
       "frequency_error_percent": {@error_percent}, "max_settle_s": {F64(@settle) / 5.0},
-      "azimuth": {@azimuth.json()}, "elevation": {@elevation.json()},
+      "azimuth": {@azimuth.json(@least_damping())},
+      "elevation": {@elevation.json(@least_damping())},
       "pointings": [{pointings.join(", ")}]
     }
     """
@@ -100,7 +106,7 @@ fn Sketch.sent(self, axis: AxisSketch, counts: List<Int>) -> PlainAxis {
   PlainAxis {
     counts,
     counts_per_turn: axis.counts_per_turn,
-    modes: axis.plain_modes(),
+    modes: axis.plain_modes(@least_damping()),
     tick_hz: @tick_hz(),
   }
 }
