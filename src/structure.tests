@@ -73,3 +73,12 @@ test "ringing can't hide between the frequencies that are tried" {
   worst = 2.0 * 10.0 / (2.0 * pi * 2.0)
   expect errors[ticks..].any(error => error > 0.6 * worst)
 }
+
+// Arithmetic on subnormal floats is tens of times slower on many processors. This ringing shrinks
+// by a factor of 1e300 in about 5,300 ticks. The error is squared later, so that's checked too.
+test "ringing that has died away never reaches the floats that are slow" {
+  modes = [Mode { frequency_hz: 2.1, damping_ratio: 0.1 }]
+  var structure = Structure.at_rest(modes, each(0.0, 0.05), 10, -1.0)
+  errors = List.filled_by(10_000, _ => structure.advance(0.0))
+  expect errors[5000..].all(error => error < 1e-50 and error.powi(2) >= F64.smallest_normal())
+}
