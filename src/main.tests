@@ -2,7 +2,7 @@
 import csv
 import server/scenarios { CommandResult, run_command }
 import ./model { Row }
-import ./samples { one_star, telescope }
+import ./samples { Settings, one_star, telescope }
 
 fn with_file(contents: Str, scene: fn()) {
   scenarios.run(main, autostart: false, files: [("in.json", contents)], scene)
@@ -96,7 +96,7 @@ test "bad input is explained, with exit code 2" with scenarios {
 
 fn lightly_damped(error_percent: Int, damping: F64) -> Text {
   one_star(
-    `"tick_hz": 100, "tolerance_arcsec": 0.05, "frequency_error_percent": ` + "{error_percent}",
+    Settings { tick_hz: 100, tolerance: 0.05, error_percent },
     (1 << 26, [(1.9, 0.01, 0.7)]),
     (1 << 28, [(2.8, damping, 0.6)]),
     (180.0, 50.8),
@@ -124,6 +124,42 @@ test "with no frequency error, an undamped mode is planned" with scenarios {
   with_file("", () => {
     expect_plan(lightly_damped(0, 0.0), "180.0000 0.0000 50.8000 ZVD-1 11.750 11.700")
   })
+}
+
+// In each of these, a quicker shaper is steady at most frequencies in the band, but not at all.
+test "the best shaper is the one that's soonest ready across the whole band" with scenarios {
+  (file, cells) = each(
+    (
+      one_star(
+        Settings { tick_hz: 50, tolerance: 0.2, settle_s: 20 },
+        (1 << 28, [(1.4, 0.005, 0.7), (4.5, 0.005, 0.2)]),
+        (1 << 26, [(3.8, 0.001, 0.6), (6.2, 0.005, 0.25)]),
+        (180.0, 51.9),
+      ),
+      "180.0000 0.0000 51.9000 ZV-2 10.500 10.440",
+    ),
+    (lightly_damped(10, 0.002), "180.0000 0.0000 50.8000 ZVDD-1 11.930 11.860"),
+    (
+      one_star(
+        Settings { tick_hz: 100, tolerance: 0.2 },
+        (1 << 28, [(2.4, 0.005, 0.7), (4.9, 0.001, 0.2)]),
+        (1 << 24, [(3.3, 0.01, 0.6), (5.6, 0.002, 0.25)]),
+        (196.4, 50.9),
+      ),
+      "196.4000 +16.4000 50.9000 EI-2 11.770 11.680",
+    ),
+    (
+      one_star(
+        Settings { tick_hz: 50, tolerance: 0.1 },
+        (1 << 28, [(2.3, 0.002, 0.7), (7.0, 0.005, 0.2)]),
+        (1 << 24, [(4.2, 0.01, 0.6), (7.0, 0.002, 0.25)]),
+        (180.0, 57.8),
+      ),
+      "180.0000 0.0000 57.8000 ZVD-2 4.760 7.000",
+    ),
+  )
+
+  with_file("", () => expect_plan(file, cells))
 }
 
 // ZV's first weight is 1 / (1 + exp(-ζπ / √(1 - ζ²))), and its delay is half a period.

@@ -33,17 +33,20 @@ pub fn lopsided(pointings: [(Str, F64, F64)]) -> Text {
     .replace(`0.5}]`, `0.5}, {"frequency_hz": 1.25, "damping_ratio": 0.01}]`)
 }
 
-// A telescope with the example's drives, and one move from 180, 60. `settings` are the file's first
-// fields, and each axis is its counts in a turn, and its modes' frequency, damping and coupling.
+pub data Settings { tick_hz: Int, tolerance: F64, error_percent: Int = 10, settle_s: Int = 30 }
+
+// A telescope with the example's drives, and one move from 180, 60. Each axis is its counts in a
+// turn, and its modes' frequency, damping and coupling.
 pub fn one_star(
-  settings: Str,
+  settings: Settings,
   azimuth: (Int, List<(F64, F64, F64)>),
   elevation: (Int, List<(F64, F64, F64)>),
   star: (F64, F64),
 ) -> Text {
   """
     \{
-      {settings},
+      "tick_hz": {settings.tick_hz}, "tolerance_arcsec": {settings.tolerance},
+      "frequency_error_percent": {settings.error_percent}, "max_settle_s": {settings.settle_s},
       "azimuth": \{
         "counts_per_turn": {azimuth.0}, "min_deg": -270, "max_deg": 270, "start_deg": 180,
         "max_speed_deg_s": 2, "max_acceleration_deg_s2": 1, "modes": [{modes_json(azimuth.1)}]

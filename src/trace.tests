@@ -2,7 +2,7 @@
 import csv
 import ./model { PlainAxis, PlainMode, PlainTravel, Row, nine_scales }
 import ./plan { moves }
-import ./samples { telescope }
+import ./samples { Settings, one_star, telescope }
 import ./setup { Axis, parse }
 import ./slew { Trial }
 
@@ -177,7 +177,7 @@ test "any telescope's plan and traces agree with a plain model" (sketch: Sketch)
   }
 }
 
-// The rest pin what README.md says of the frequencies between the nine that are tried.
+// The rest are moves that ring much more at one frequency in the band than at those around it.
 
 fn plain_axis(axis: Axis, counts: List<Int>) -> PlainAxis {
   PlainAxis {
@@ -192,61 +192,61 @@ fn plain_axis(axis: Axis, counts: List<Int>) -> PlainAxis {
   }
 }
 
-// Returns the first move's ready tick, and its worst error in the half second from then if every
-// frequency is really multiplied by `scale`.
-fn when_ready(file: Str, scale: F64) -> (Int, F64) {
-  setup = parse(file)
+fn best_trial(setup: Setup) -> Trial {
   :planned(comparison) = moves(setup)[0].outcome else panic("it's in reach")
-  ready = comparison.best.ready else panic("it's called ready")
-  rows = traced_rows(setup, 1, none)
+  comparison.best
+}
+
+// The first move's worst error in the half second from `start`, if every frequency is really
+// multiplied by `scale`.
+fn worst_from(setup: Setup, shaper_name: Text, start: Int, scale: F64) -> F64 {
+  rows = traced_rows(setup, 1, shaper_name)
   azimuth = plain_axis(setup.azimuth, rows.map(row => row.azimuth_count))
   elevation = plain_axis(setup.elevation, rows.map(row => row.elevation_count))
 
   var worst = 0.0
-  for tick in ready..ready + setup.tick_hz / 2 {
+  for tick in start..start + setup.tick_hz / 2 {
     worst = max(worst, azimuth.error([scale], tick).hypot(elevation.error([scale], tick)))
   }
 
-  (ready, worst)
+  worst
 }
 
-test "a frequency that isn't tried can ring half as much again as the tolerance" {
-  file = `
-    {
-      "tick_hz": 100, "tolerance_arcsec": 0.05, "frequency_error_percent": 10, "max_settle_s": 20,
-      "azimuth": {
-        "counts_per_turn": 268435456, "min_deg": -270, "max_deg": 270, "start_deg": 180,
-        "max_speed_deg_s": 2, "max_acceleration_deg_s2": 1,
-        "modes": [
-          {"frequency_hz": 2.13, "damping_ratio": 0.005, "coupling": 0.7},
-          {"frequency_hz": 4.33, "damping_ratio": 0.02, "coupling": 0.2}
-        ]
-      },
-      "elevation": {
-        "counts_per_turn": 268435456, "min_deg": 15, "max_deg": 89.5, "start_deg": 60,
-        "max_speed_deg_s": 1, "max_acceleration_deg_s2": 0.5,
-        "modes": [
-          {"frequency_hz": 3.11, "damping_ratio": 0.005, "coupling": 0.6},
-          {"frequency_hz": 5.41, "damping_ratio": 0.02, "coupling": 0.25}
-        ]
-      },
-      "pointings": [{"name": "star", "azimuth_deg": 208.954, "elevation_deg": 58.957}]
-    }
-    `
+test "a ready image is steady if every frequency is 2.2% high" {
+  setup = parse(
+    one_star(
+      Settings { tick_hz: 100, tolerance: 0.05, settle_s: 20 },
+      (1 << 28, [(2.13, 0.005, 0.7), (4.33, 0.02, 0.2)]),
+      (1 << 28, [(3.11, 0.005, 0.6), (5.41, 0.02, 0.25)]),
+      (208.954, 58.957),
+    )
+  )
 
-  (ready, worst) = when_ready(file, 1.022)
-  expect ready == 3626 and worst.is_near(0.073, 0.0005)
+  best = best_trial(setup)
+  expect best.ready is some(ready)
+    and worst_from(setup, best.design.name(), ready, 1.022) <= 1.02 * 0.05
 }
 
 // The azimuth cruises at 36.0213 counts a tick, so it takes an extra count 2.13 times a second.
 // That shakes a 2.1 Hz mode that's really 1.43% high, and no shaper helps, since rounding comes
 // last.
-test "or eleven times the tolerance, if the rounding to counts keeps time with it" {
-  (damping, arcseconds) = each(("0.005", 29.8), ("0.001", 115.2))
+fn in_time_with_rounding(damping: F64, settle_s: Int) -> Setup {
   file = telescope([("star", 159.9407, 45.0)])
     .replace(`2, "frequency_error_percent": 5`, `10, "frequency_error_percent": 10`)
+    .replace(`settle_s": 10`, "settle_s\": {settle_s}")
     .replace(`_s": 20`, `_s": 1.000593`)
-    .replace("0.02", damping)
-  (_, worst) = when_ready(file, 1.0143)
-  expect worst.is_near(arcseconds, 0.1)
+    .replace("0.02", "{damping}")
+  parse(file)
+}
+
+test "a move isn't ready while the rounding to counts has left it ringing" {
+  best = best_trial(in_time_with_rounding(each(0.001, 0.005), 10))
+  expect best.ready is none and best.leftover_arcsec > 10.0
+}
+
+test "it's ready once that ringing has died away" {
+  set_time_limit(120s)
+  best = best_trial(in_time_with_rounding(0.001, 240))
+  expect best.design.name() == "ZV-1"
+  expect best.ready is some(tick) and 27_937 <= tick <= 28_102
 }
