@@ -10,12 +10,8 @@ pub data PlainMode { hz: F64, damping: F64, coupling: F64 }
 // An axis, and the count that it's sent at each tick. The last count is its target.
 pub data PlainAxis { counts: List<Int>, counts_per_turn: Int, modes: List<PlainMode>, tick_hz: Int }
 
-// What each mode's frequency is multiplied by in the program's simulation.
-pub fn nine_scales(error_percent: Int) -> List<F64> {
-  [-1.0, -0.77, -0.548, -0.299, 0.0, 0.316, 0.437, 0.716, 1.0].map(
-    share => 1.0 + share * F64(error_percent) / 100.0
-  )
-}
+// Each mode's frequency may be multiplied by anything from `low` to `high`.
+pub data PlainBand { low: F64, high: F64 }
 
 // The axis is at rest before tick 0.
 pub fn PlainAxis.speed(self, tick: Int) -> Int { @counts[max(tick, 0)] - @counts[max(tick - 1, 0)] }
@@ -28,6 +24,8 @@ fn PlainAxis.deflection(self, mode: PlainMode, scale: F64, tick: Int) -> F64 {
   damped = natural * (1.0 - mode.damping * mode.damping).sqrt()
   var total = 0.0
   for earlier in 1..=tick {
+    if @acceleration(earlier) == 0 { continue }
+
     ago = F64(tick - earlier + 1)
     response = (-mode.damping * natural * ago).exp() * (damped * ago).sin() / damped
     total -= F64(@acceleration(earlier)) * response
@@ -36,11 +34,32 @@ fn PlainAxis.deflection(self, mode: PlainMode, scale: F64, tick: Int) -> F64 {
   mode.coupling * total
 }
 
-// How far the image is from the target in arcseconds, for the worst mix of these frequencies.
-pub fn PlainAxis.error(self, scales: [F64], tick: Int) -> F64 {
+// The least and greatest deflections in the band. It sweeps in even steps, over which the oldest
+// ringing turns by under half a radian, and then tries the tip of each peak and trough.
+fn PlainAxis.extremes(self, mode: PlainMode, band: PlainBand, tick: Int) -> List<F64> {
+  if band.low == band.high { return [@deflection(mode, band.low, tick)] }
+
+  radians = tau * mode.hz * (band.high - band.low) * F64(tick) / F64(@tick_hz)
+  steps = 16 + ((2.0 * radians).ceil().to_int() else panic("a test's move is short"))
+  step = (band.high - band.low) / F64(steps)
+  var found = List.filled_by(steps + 1, at => @deflection(mode, band.low + F64(at) * step, tick))
+  for at in 1..steps {
+    (before, here, after) = (found[at - 1], found[at], found[at + 1])
+    tip = (before - after) / (2.0 * (before - 2.0 * here + after))
+    if tip.abs() < 1.0 {
+      found.push(@deflection(mode, band.low + (F64(at) + tip) * step, tick))
+    }
+  }
+
+  found.sort_by(deflection => deflection)
+  [found[0], found[found.size - 1]]
+}
+
+// How far the image is from the target in arcseconds, for the worst mix of frequencies in the band.
+pub fn PlainAxis.error(self, band: PlainBand, tick: Int) -> F64 {
   var mixes: List<F64> = [F64(@counts[tick] - @counts[@counts.size - 1])]
   for mode in @modes {
-    deflections = scales.map(scale => @deflection(mode, scale, tick))
+    deflections = @extremes(mode, band, tick)
     mixes = mixes.flat_map(mix => deflections.map(deflection => mix + deflection))
   }
 

@@ -1,6 +1,6 @@
 // These tests go from a file's text to its plan and traces, and check them against ./model.
 import csv
-import ./model { PlainAxis, PlainMode, PlainTravel, Row, nine_scales }
+import ./model { PlainAxis, PlainBand, PlainMode, PlainTravel, Row }
 import ./plan { moves }
 import ./samples { Settings, one_star, telescope }
 import ./setup { Axis, parse }
@@ -134,13 +134,21 @@ fn Sketch.expect_trial(self, trial: Trial, rows: [Row], from: (Int, Int), to: (I
   expect_command(@azimuth, azimuth, from.0, to.0, trial.command_end)
   expect_command(@elevation, elevation, from.1, to.1, trial.command_end)
 
-  scales = nine_scales(@error_percent)
-  for tick in [0, trial.command_end / 2, trial.command_end, rows.size - 1] {
-    error = azimuth.error(scales, tick).hypot(elevation.error(scales, tick))
-    expect rows[tick].tick == tick and rows[tick].error_arcsec.is_near(error, 1e-5)
+  spread = F64(@error_percent) / 100.0
+  band = PlainBand { low: 1.0 - spread, high: 1.0 + spread }
+  ready = trial.ready else rows.size - 1
+  for tick in Set.of([0, trial.command_end / 2, trial.command_end, ready, rows.size - 1]) {
+    worst = azimuth.error(band, tick).hypot(elevation.error(band, tick))
+    shown = rows[tick].error_arcsec
+    expect rows[tick].tick == tick
+    if @error_percent == 0 { expect shown.is_near(worst, 1e-5) }
+
+    // No mix is more than 2% worse than is shown, and some mix is as bad, as near as a sweep tells.
+    expect worst <= shown + 0.02 * max(shown, @tolerance_arcsec())
+    expect shown <= 1.001 * worst + 1e-5
   }
 
-  hertz = (azimuth.modes + elevation.modes).map(mode => mode.hz * scales[0])
+  hertz = (azimuth.modes + elevation.modes).map(mode => mode.hz * band.low)
   period = hertz.map(hz => (F64(@tick_hz()) / hz).ceil()).max() else 0.0
   deadline = rows.size - 1 - (period.to_int() else panic("a period is under a second or two"))
   steady = (rows.find_last_where(row => row.error_arcsec > @tolerance_arcsec()) else -1) + 1
@@ -204,9 +212,10 @@ fn worst_from(setup: Setup, shaper_name: Text, start: Int, scale: F64) -> F64 {
   azimuth = plain_axis(setup.azimuth, rows.map(row => row.azimuth_count))
   elevation = plain_axis(setup.elevation, rows.map(row => row.elevation_count))
 
+  real = PlainBand { low: scale, high: scale }
   var worst = 0.0
   for tick in start..start + setup.tick_hz / 2 {
-    worst = max(worst, azimuth.error([scale], tick).hypot(elevation.error([scale], tick)))
+    worst = max(worst, azimuth.error(real, tick).hypot(elevation.error(real, tick)))
   }
 
   worst
