@@ -30,7 +30,7 @@ test "--all lists the shapers that lost" with scenarios {
   table_text = """
     move  pointing   azimuth      turn  elevation  shaper  command s  ready s
        1  near      250.0000  -10.0000    48.0000  ZVD-1       2.660    2.550
-                                                   none        2.180        -  not ready: 7.250 arcsec left
+                                                   none        2.180        -  not ready: 7.454 arcsec left
                                                    ZV-1        2.420    9.140
                                                    EI-1        2.660    2.560
                                                    ZVDD-1      2.890    3.980
@@ -160,6 +160,28 @@ test "the best shaper is the one that's soonest ready across the whole band" wit
   )
 
   with_file("", () => expect_plan(file, cells))
+}
+
+test "the example's dither and its long way round are planned at 100 Hz" with scenarios {
+  set_time_limit(120s)
+  file = one_star(
+    Settings { tick_hz: 100, tolerance: 0.1, error_percent: 5 },
+    (1 << 28, [(2.1, 0.02, 0.7), (5.6, 0.015, 0.2)]),
+    (1 << 28, [(3.3, 0.02, 0.6), (7.9, 0.01, 0.25)]),
+    (288.9, 61.4),
+  )
+    .replace(`"start_deg": 180`, `"start_deg": 251.29`)
+    .replace(`"start_deg": 60`, `"start_deg": 39.7`)
+    .replace(`"star"`, `"dither", "azimuth_deg": 251.3, "elevation_deg": 39.7}, {"name": "Vega"`)
+  table_text = """
+    move  pointing   azimuth       turn  elevation  shaper  command s  ready s
+       1  dither    251.3000    +0.0100    39.7000  EI-1        0.860    0.920
+       2  Vega      -71.1000  -322.4000    61.4000  EI-1      163.870  163.820  long way, for the cables
+    """
+
+  with_file(file, () => {
+    expect run_command("plan in.json") == CommandResult { stdout: table_text + "\n" }
+  })
 }
 
 // ZV's first weight is 1 / (1 + exp(-ζπ / √(1 - ζ²))), and its delay is half a period.

@@ -143,17 +143,16 @@ fn axis_errors(
   last_tick: Size,
 ) -> List<F64> {
   arcseconds = axis.drive.travel.arcseconds_per_count()
-  start = F64(motion.start - motion.target)
-  var structure = Structure.at_rest(axis.modes, setup.frequency_error, setup.tick_hz, start)
-
   command = motion.command(shaper)
-  var errors = List<F64>()
-  errors.reserve(last_tick + 1)
-  for tick in 0..=last_tick {
-    offset = F64(command.count_at(tick) - motion.target)
-    errors.push(structure.advance(offset) * arcseconds)
+  offsets = List.filled_by(last_tick + 1, tick => F64(command.count_at(tick) - motion.target))
+  structure = Structure {
+    modes: axis.modes,
+    frequency_error: setup.frequency_error,
+    tick_hz: setup.tick_hz,
   }
 
+  var errors = structure.errors(offsets, setup.tolerance_arcsec / arcseconds)
+  for edit error in errors { error *= arcseconds }
   errors
 }
 

@@ -1,6 +1,7 @@
 // Simulates how one axis rings. Each mode is a damped spring that the command's acceleration
 // shakes, q'' + 2ζωq' + ω²q = -command'', and the image is at command + Σ coupling × q.
 import math { tau }
+import ./band { Shaking, slack_share }
 
 pub type Hertz = F64 where it >= 0.001, "must be at least 0.001"
 
@@ -23,10 +24,6 @@ pub fn Mode.decay_rate(self) -> F64 { @damping_ratio * tau * @frequency_hz }
 
 // In proportion to the ringing that a sudden acceleration leaves.
 pub fn Mode.strength(self) -> F64 { @coupling.abs() / @frequency_hz.powi(2) }
-
-// The frequencies that each mode is tried at, as parts of the frequency error. The steps are
-// uneven, since a move's ringing has evenly spaced nulls, and even steps could all land on them.
-const spread = [-1.0, -0.77, -0.548, -0.299, 0.0, 0.316, 0.437, 0.716, 1.0]
 
 // Added to every kick. Without it a still spring decays into subnormal floats, which are very slow.
 const noise_floor = 1e-100
@@ -58,40 +55,49 @@ fn Spring.advance(edit self, kick: F64) -> F64 {
   @gain * @state.im
 }
 
-// `offset` is how far the command is from its target, and `speed` is its last change.
-pub type Structure { springs_by_mode: List<List<Spring>>, offset: F64, speed: F64 = 0.0 }
+// An axis's modes, each of whose frequencies may be anywhere in its band.
+pub data Structure { modes: [Mode], frequency_error: FrequencyError, tick_hz: Int }
 
-pub fn Structure.at_rest(
-  modes: [Mode],
-  frequency_error: FrequencyError,
-  tick_hz: Int,
-  offset: F64,
-) -> Structure {
-  scales = spread.map(share => 1.0 + frequency_error * share)
-  springs_by_mode = modes.map(mode => scales.map(scale => Spring(mode, scale, tick_hz)))
-  Structure { springs_by_mode, offset }
-}
-
-// Moves the command to `offset` over one tick, and returns how far from the target the image may
-// then be. The modes add up, so taking the extremes of each covers every mix of wrong frequencies.
-pub fn Structure.advance(edit self, offset: F64) -> F64 {
-  speed = offset - @offset
-  kick = speed - @speed + noise_floor
-  @offset = offset
-  @speed = speed
-
-  var lowest = offset, highest = offset
-  for edit springs in @springs_by_mode {
-    var low = F64.infinity(), high = -F64.infinity()
-    for edit spring in springs {
-      deflection = spring.advance(kick)
-      if deflection < low { low = deflection }
-      if deflection > high { high = deflection }
-    }
-
-    lowest += low
-    highest += high
+// Takes how far the command is from its target at each tick, starting at rest, and returns how far
+// the image may be. Each error is one that some mix of frequencies really gives. How near that is
+// to the worst depends on `tolerance`, which is in counts like the rest (see ./band).
+pub fn Structure.errors(self, take offsets: List<F64>, tolerance: F64) -> List<F64> {
+  kicks = speed_changes(offsets)
+  shaking = Shaking {
+    tick_hz: @tick_hz,
+    ticks: kicks.size,
+    total_kick: kicks.sum(kick => kick.abs()),
   }
 
-  max(lowest.abs(), highest.abs())
+  slack = slack_share * tolerance / F64(@modes.size) + noise_floor
+  var springs_by_mode = @modes.map(mode => {
+    band.scales(mode, @frequency_error, shaking, slack).map(scale => Spring(mode, scale, @tick_hz))
+  })
+
+  // The modes add up, so taking the extremes of each covers every mix of wrong frequencies.
+  for tick, edit offset in offsets {
+    var lowest = offset, highest = offset
+    for edit springs in springs_by_mode {
+      var low = F64.infinity(), high = -F64.infinity()
+      for edit spring in springs {
+        deflection = spring.advance(kicks[tick] + noise_floor)
+        if deflection < low { low = deflection }
+        if deflection > high { high = deflection }
+      }
+
+      lowest += low
+      highest += high
+    }
+
+    offset = max(lowest.abs(), highest.abs())
+  }
+
+  offsets
+}
+
+fn speed_changes(offsets: [F64]) -> List<F64> {
+  List.filled_by(offsets.size, tick => {
+    (before, last) = (offsets[max(tick - 2, 0)], offsets[max(tick - 1, 0)])
+    (offsets[tick] - last) - (last - before)
+  })
 }

@@ -1,4 +1,5 @@
 import math { pi }
+import ./model { PlainAxis, PlainBand, PlainMode }
 
 // A plain model: a mass on a spring whose other end follows the command, integrated in small steps.
 // Returns the stretch of the spring at each tick.
@@ -22,6 +23,15 @@ fn stretches(offsets: [F64], hz: F64, damping: F64, tick_hz: Int) -> List<F64> {
   stretched
 }
 
+fn errors_of(
+  modes: [Mode],
+  frequency_error: FrequencyError,
+  tick_hz: Int,
+  offsets: [F64],
+) -> List<F64> {
+  Structure { modes, frequency_error, tick_hz }.errors(copy offsets, 0.001)
+}
+
 test "the error is the worst of every mix of frequencies in a plain integration" {
   offsets = List.filled_by(80, tick => -F64(max(10 - tick, 0).pow(2)))
   modes = [
@@ -29,35 +39,33 @@ test "the error is the worst of every mix of frequencies in a plain integration"
     Mode { frequency_hz: 5.5, damping_ratio: 0.02, coupling: -0.2 },
   ]
 
-  scales = [0.9, 0.923, 0.9452, 0.9701, 1.0, 1.0316, 1.0437, 1.0716, 1.1]
+  frequency_error = each(0.0, 0.1)
+  scales = List.filled_by(201, step => 1.0 + frequency_error * F64(step - 100) / 100.0)
   slow = scales.map(scale => stretches(offsets, 2.0 * scale, modes[0].damping_ratio, 50))
   fast = scales.map(scale => stretches(offsets, 5.5 * scale, 0.02, 50))
 
-  var structure = Structure.at_rest(modes, 0.1, 50, offsets[0])
-  for tick, offset in offsets {
+  for tick, error in errors_of(modes, frequency_error, 50, offsets) {
     var worst = 0.0
     for a in slow {
       for b in fast {
-        worst = max(worst, (offset + 0.7 * a[tick] - 0.2 * b[tick]).abs())
+        worst = max(worst, (offsets[tick] + 0.7 * a[tick] - 0.2 * b[tick]).abs())
       }
     }
 
-    expect structure.advance(offset).is_near(worst, 0.005)
+    expect error <= worst + 0.005
+    expect worst <= 0.005 + if frequency_error == 0.0 { error } else { 1.02 * error }
   }
 }
 
 test "an axis with no modes is wherever it's commanded" {
-  var structure = Structure.at_rest([], 0.05, 100, -7.0)
-  expect structure.advance(-3.0) == 3.0
-  expect structure.advance(0.0) == 0.0
+  expect errors_of([], 0.05, 100, [-7.0, -3.0, 0.0]) == [7.0, 3.0, 0.0]
 }
 
 test "a ramp that lasts one period leaves no ringing, unless the frequency is wrong" {
   (frequency_error, rings) = each((0.0, false), (0.05, true))
   modes = [Mode { frequency_hz: 2.0, damping_ratio: 0.0 }]
-  var structure = Structure.at_rest(modes, frequency_error, 100, -50.0)
-  errors = List.filled_by(200, tick => structure.advance(F64(min(tick - 50, 0))))
-  expect errors[50..].any(error => error > 1e-9) == rings
+  offsets = List.filled_by(200, tick => F64(min(tick - 50, 0)))
+  expect errors_of(modes, frequency_error, 100, offsets)[50..].any(error => error > 1e-9) == rings
 }
 
 // A ramp leaves no ringing at any frequency that fits it a whole number of times. Round numbers
@@ -65,20 +73,70 @@ test "a ramp that lasts one period leaves no ringing, unless the frequency is wr
 test "ringing can't hide between the frequencies that are tried" {
   ticks = 100 * each(1..=40)
   modes = [Mode { frequency_hz: 2.0, damping_ratio: 0.0 }]
-  var structure = Structure.at_rest(modes, 0.05, 10, -F64(ticks))
-  errors = List.filled_by(ticks + 50, tick => structure.advance(F64(min(tick - ticks, 0))))
+  errors = errors_of(modes, 0.05, 10, List.filled_by(ticks + 50, tick => F64(min(tick - ticks, 0))))
 
   // Starting and stopping each swing it by speed / ω, and somewhere in the band they add up.
-  // Nine frequencies won't hit that spot, but they have to see most of it.
   worst = 2.0 * 10.0 / (2.0 * pi * 2.0)
-  expect errors[ticks..].any(error => error > 0.6 * worst)
+  expect errors[ticks..].any(error => error > 0.98 * worst)
 }
 
 // Arithmetic on subnormal floats is tens of times slower on many processors. This ringing shrinks
 // by a factor of 1e300 in about 5,300 ticks. The error is squared later, so that's checked too.
 test "ringing that has died away never reaches the floats that are slow" {
   modes = [Mode { frequency_hz: 2.1, damping_ratio: 0.1 }]
-  var structure = Structure.at_rest(modes, each(0.0, 0.05), 10, -1.0)
-  errors = List.filled_by(10_000, _ => structure.advance(0.0))
+  errors = errors_of(modes, each(0.0, 0.05), 10, [-1.0] + List.filled(10_000, 0.0))
   expect errors[5000..].all(error => error < 1e-50 and error.powi(2) >= F64.smallest_normal())
+}
+
+// These go further than a telescope's moves do: a few sudden jumps, and then a long wait.
+type Digit = Int where 0 <= it <= 9
+type Jumps = List<(u8, i16)> where 1 <= it.size <= 4
+type WildModes = List<WildMode> where 1 <= it.size <= 3
+
+data WildMode { frequency: Digit, damping: Digit, coupling: Digit }
+
+const wild_errors = [0.1, 0.05, 0.2, 0.02, 0.5, 0.005, 0.9, 1e-4, 0.999, 1e-9]
+const wild_dampings = [0.001, 0.01, 0.003, 0.03, 0.1, 0.002, 0.3, 0.05, 0.7, 0.999]
+const wild_couplings = [1.0, -1.0, 0.5, -0.3, 10.0, -10.0, 0.01, 1000.0, -1000.0, 0.0]
+
+test "under any command, no frequencies in the band are 2% worse than is shown" (
+  jumps: Jumps,
+  wild_modes: WildModes,
+  error: Digit,
+  tolerance_digits: Digit,
+) {
+  set_time_limit(120s)
+  counts = List.filled_by(600, tick => {
+    jumps.sum(((at, size)) => if tick <= Int(at) { Int(size) } else { 0 })
+  })
+
+  modes = wild_modes.map(mode => Mode {
+    frequency_hz: 24.0 / F64(1 + mode.frequency * mode.frequency),
+    damping_ratio: wild_dampings[mode.damping],
+    coupling: wild_couplings[mode.coupling],
+  })
+
+  (frequency_error, tolerance) = (wild_errors[error], 1000.0 * 0.1.powi(tolerance_digits))
+  errors = Structure { modes, frequency_error, tick_hz: 100 }.errors(
+    counts.map(count => F64(count)),
+    tolerance,
+  )
+
+  // With this encoder, a count is an arcsecond.
+  plain = PlainAxis {
+    counts,
+    counts_per_turn: 1_296_000,
+    modes: modes.map(mode => PlainMode {
+      hz: mode.frequency_hz,
+      damping: mode.damping_ratio,
+      coupling: mode.coupling,
+    }),
+    tick_hz: 100,
+  }
+
+  for tick in 5..600 by 66 {
+    worst = plain.error(PlainBand { low: 1.0 - frequency_error, high: 1.0 + frequency_error }, tick)
+    expect worst <= errors[tick] + 0.0155 * (errors[tick] + 0.2 * tolerance)
+    expect errors[tick] <= 1.001 * worst + 0.001 * tolerance
+  }
 }

@@ -222,9 +222,11 @@ fn worst_from(setup: Setup, shaper_name: Text, start: Int, scale: F64) -> F64 {
 }
 
 test "a ready image is steady if every frequency is 2.2% high" {
+  set_time_limit(120s)
+  (settle_s, is_ready) = each((20, false), (30, true))
   setup = parse(
     one_star(
-      Settings { tick_hz: 100, tolerance: 0.05, settle_s: 20 },
+      Settings { tick_hz: 100, tolerance: 0.05, settle_s },
       (1 << 28, [(2.13, 0.005, 0.7), (4.33, 0.02, 0.2)]),
       (1 << 28, [(3.11, 0.005, 0.6), (5.41, 0.02, 0.25)]),
       (208.954, 58.957),
@@ -232,8 +234,10 @@ test "a ready image is steady if every frequency is 2.2% high" {
   )
 
   best = best_trial(setup)
-  expect best.ready is some(ready)
-    and worst_from(setup, best.design.name(), ready, 1.022) <= 1.02 * 0.05
+  expect (best.ready is not none) == is_ready
+  if best.ready is some(ready) {
+    expect worst_from(setup, best.design.name(), ready, 1.022) <= 1.02 * 0.05
+  }
 }
 
 // The azimuth cruises at 36.0213 counts a tick, so it takes an extra count 2.13 times a second.
