@@ -30,10 +30,9 @@ pub fn scales(mode: Mode, error: FrequencyError, shaking: Shaking, slack: F64) -
 
 // Every height gives a degree that's enough, so this search only saves time.
 fn least_degree(mode: Mode, error: FrequencyError, shaking: Shaking, slack: F64) -> Size {
-  var least = F64.infinity(), height = 20.0
-  while height > 1e-5 {
-    least = min(least, degree(mode, error, shaking, slack, height))
-    height *= 0.95
+  var least = F64.infinity()
+  for step in 0..280 {
+    least = min(least, degree(mode, error, shaking, slack, 20.0 * 0.95.powi(step)))
   }
 
   least.ceil().to_int(1, 1 << 40) else panic("a move's ticks and counts are limited")
