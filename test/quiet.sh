@@ -1,6 +1,7 @@
 #!/bin/sh
 # Checks that in the built program, $PROGRAM, a tick costs no more once the ringing has died away.
 set -eu
+. "$(dirname "$0")/helpers"
 
 # The ringing is gone within minutes, and the wait goes on for over three hours.
 cat > quiet.json <<END
@@ -26,10 +27,14 @@ cat > quiet.json <<END
 }
 END
 
-# It takes a second or two of CPU, and over a minute if the springs decay into subnormal floats.
-ulimit -c 0
-ulimit -t 20
+# With no frequency error, an undamped telescope is the same work, but it never goes quiet. The quiet
+# one takes tens of times longer if its springs decay into subnormal floats.
+sed 's/percent": 5/percent": 0/' quiet.json > exact.json
+sed 's/ratio": 0.1/ratio": 0/' exact.json > ringing.json
+limit=$(thrice_the_time_of plan ringing.json)
+within "$limit" plan exact.json
 
-"$PROGRAM" plan quiet.json > plan || { echo "expected a plan within 20 s of CPU"; exit 1; }
-grep -qF '1  Altair    204.6000  +24.6000    58.1000  EI-1       14.960   14.880' plan ||
-  { echo "expected EI-1 to be ready at 14.880 s, but got: $(cat plan)"; exit 1; }
+# Covering this band is about four times the work.
+within $((4 * limit)) plan quiet.json
+grep -qF '1  Altair    204.6000  +24.6000    58.1000  EI-1       14.960   14.880' out ||
+  fail "expected EI-1 to be ready at 14.880 s, but got: $(cat out)"
