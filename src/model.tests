@@ -35,12 +35,12 @@ fn PlainAxis.deflection(self, mode: PlainMode, scale: F64, tick: Int) -> F64 {
 }
 
 // The least and greatest deflections in the band. It sweeps in even steps, over which the oldest
-// ringing turns by under half a radian, and then tries the tip of each peak and trough.
+// ringing turns by under a quarter radian, and then tries the tip of each peak and trough.
 fn PlainAxis.extremes(self, mode: PlainMode, band: PlainBand, tick: Int) -> List<F64> {
   if band.low == band.high { return [@deflection(mode, band.low, tick)] }
 
   radians = tau * mode.hz * (band.high - band.low) * F64(tick) / F64(@tick_hz)
-  steps = 16 + ((2.0 * radians).ceil().to_int() else panic("a test's move is short"))
+  steps = 16 + ((4.0 * radians).ceil().to_int() else panic("a test's move is short"))
   step = (band.high - band.low) / F64(steps)
   var found = List.filled_by(steps + 1, at => @deflection(mode, band.low + F64(at) * step, tick))
   for at in 1..steps {
@@ -49,6 +49,13 @@ fn PlainAxis.extremes(self, mode: PlainMode, band: PlainBand, tick: Int) -> List
     if tip.abs() < 1.0 {
       found.push(@deflection(mode, band.low + (F64(at) + tip) * step, tick))
     }
+  }
+
+  // A peak that's just inside an edge has no step beyond it to show where its tip is.
+  for sixteenths in 1..16 {
+    inside = step * F64(sixteenths) / 16.0
+    found.push(@deflection(mode, band.low + inside, tick))
+    found.push(@deflection(mode, band.high - inside, tick))
   }
 
   found.sort_by(deflection => deflection)

@@ -99,13 +99,7 @@ const wild_errors = [0.1, 0.05, 0.2, 0.02, 0.5, 0.005, 0.9, 1e-4, 0.999, 1e-9]
 const wild_dampings = [0.001, 0.01, 0.003, 0.03, 0.1, 0.002, 0.3, 0.05, 0.7, 0.999]
 const wild_couplings = [1.0, -1.0, 0.5, -0.3, 10.0, -10.0, 0.01, 1000.0, -1000.0, 0.0]
 
-test "under any command, no frequencies in the band are 2% worse than is shown" (
-  jumps: Jumps,
-  wild_modes: WildModes,
-  error: Digit,
-  tolerance_digits: Digit,
-) {
-  set_time_limit(120s)
+fn expect_band_covered(jumps: Jumps, wild_modes: WildModes, error: Digit, tolerance_digits: Digit) {
   counts = List.filled_by(600, tick => {
     jumps.sum(((at, size)) => if tick <= Int(at) { Int(size) } else { 0 })
   })
@@ -139,4 +133,18 @@ test "under any command, no frequencies in the band are 2% worse than is shown" 
     expect worst <= errors[tick] + 0.0155 * (errors[tick] + 0.2 * tolerance)
     expect errors[tick] <= 1.001 * worst + 0.001 * tolerance
   }
+}
+
+test "under any command, no frequencies in the band are 2% worse than is shown" (
+  jumps: Jumps,
+  wild_modes: WildModes,
+  error: Digit,
+  tolerance_digits: Digit,
+) {
+  set_time_limit(120s)
+  expect_band_covered(jumps, wild_modes, error, tolerance_digits)
+}
+
+test "the worst frequency may be just inside the band's edge" {
+  expect_band_covered([(2, 4), (10, 4)], [WildMode { frequency: 2, damping: 9, coupling: 7 }], 6, 0)
 }
