@@ -50,31 +50,39 @@ One move's simulation can have up to 5,000,000 ticks, which is 83 minutes at 1 k
 
 ## How far to trust a ready time
 
-Each mode is tried at nine frequencies across the error band, and "ready" holds for every mix of
-those. **At a frequency in between, the image can be many times the tolerance from its target, and
-the program puts no bound on it.** The less damped a mode is, the more easily it hides between them.
+Each mode's real frequency may be anywhere in its error band, edges included, independently of the
+others. For every such mix:
 
-| Telescope | Least damping | Worst error after the ready time, at any frequency that was swept |
-|-|-|-|
-| The example, on 300 random moves | 1% | over the tolerance on 54, by at most 6% |
-| One like it at 100 Hz, ±10% and 0.05 arcsec, on 506 random moves that were called ready | 0.5% | over on 470, by at most 58% |
-| A move whose rounding to counts keeps time with a mode | 0.5% | 3 times the tolerance |
-| The same move | 0.1% | 11 times the tolerance |
+- From a shaper's ready time to the simulation's last tick, the image is at most 2% over the
+  tolerance.
+- A ready time is never later than the worst mix needs to stay within the tolerance itself, and "not
+  ready" is said only if some mix really isn't.
 
-These are examples and not limits, and an undamped mode can do worse. The first two rows were
-measured once, by a separate simulation of 401 frequencies for each mode. src/trace.tests has the
-last two, and one move of the second telescope, which reaches 0.073 arcsec if every frequency is
-2.2% high.
+`plan`, `--all`, "arcsec left" and `trace` all go by the same errors. Each is one that some mix
+really gives, and the worst mix adds at most 2% of it, or of the tolerance if that's larger.
 
-"Ready" also says nothing of the time between ticks, or after the simulation ends. These were measured
+**This is tested, and not proved.** Each mode is simulated at as many frequencies as its command
+calls for, which is some hundreds on the example. src/band.stet works that number out, by an
+argument that the prover hasn't checked, and that leaves out the rounding of floats.
+
+"Ready" says nothing of the time between ticks, or after the simulation ends. These were measured
 once, by a separate simulation:
 
-- With a 20 Hz controller, the example goes over the tolerance between ticks on 18 of 100 random
-  moves, by at most 9%. At 100 Hz and 1 kHz, it didn't.
+- With a 20 Hz controller, the example goes over the tolerance between ticks on 24 of 100 random
+  moves, by up to about 10%. At 100 Hz, it didn't.
 - Two close modes can cancel each other at first, and add up later. Give the example's azimuth modes
   at 2.1 and 2.12 Hz, with 0.2% damping and couplings of 0.5 and -0.5. At 200 Hz, with no frequency
   error and a wait of 5 s, a 0.007° move is called ready at 0.79 s, and later rings at 1.5 times the
   tolerance. With the default wait of 30 s, another shaper is chosen.
+
+## How long planning takes
+
+A night of 300 pointings on the example telescope takes about 50 s on four 2.1 GHz cores with
+AVX-512, which is 3 minutes of CPU. Expect twice that with only AVX2. Less damping or a wider band
+takes longer: with 0.1% damping and ±10%, the example's five moves take 5 s in place of 1 s.
+
+slow/band.sh runs that night. `stet test --thorough --scripts` doesn't, and takes under a minute.
+Without `--thorough`, the scripts get an unoptimized build, and take several minutes.
 
 ## What's proved
 
@@ -101,6 +109,7 @@ be printed. They say nothing of a run that crashes.
 - `plan` has a move for each pointing, in order, with that move's own route and trials. `trace` gives
   the same move, under the shaper that's named or else the best one. The best one's trace keeps to
   the plan's command end and ready time.
+- No file is accepted that has both a frequency error and a damping ratio under 0.001.
 - A move is refused as too long only if an axis's curve, or the whole simulation, comes to about
   5,000,000 ticks or more, or if the slowest mode's period is refused. Working that out is only
   tested.
@@ -109,13 +118,16 @@ be printed. They say nothing of a run that crashes.
 
 - That the simulated error is right. It's compared with a plain integration of masses on springs,
   and on generated telescopes whose axes differ, with a plain model of the whole plan.
+- Both promises about the band. The errors are compared with a plain sweep of it, on those telescopes
+  and on generated sudden jumps, with bands up to ±99.9% and modes that cancel each other.
 - The period of the slowest mode, which is how far the simulation runs past the deadline.
 - That the shapers cancel ringing, and which modes they choose.
 - That a long move reaches the speed and acceleration limits, and that a command ends when its last
   copy does, and no later.
 - Which way half a turn goes, and which shaper is shown if none is ready.
 - Reading the file, printing the results, and the exit code.
-- That `plan` and `trace` stay quick when many modes give a shaper thousands of copies.
+- That `plan` and `trace` stay quick when many modes give a shaper thousands of copies, and that a
+  tick costs no more once the ringing has died away.
 
 ## What's checked at run time
 
