@@ -1,7 +1,11 @@
 # Notes
 
 ## Open questions
-None.
+- An exposure can be missed though no single mix of frequencies misses it: one mix needs it to open
+  late, and another needs it to close early, before two close modes add up. No opening is then safe
+  for the whole band, so rule 9 wins and it's missed. Is that what "some really miss it" means?
+- Nights that tie go to the simplest shaper, even if every exposure is missed, and then that's
+  `none`. Should the one that's left ringing least be shown there, as in `plan`?
 
 ## Rules that must always hold
 1. The cables are never wound past their limit, at any tick, even when the other way is shorter.
@@ -16,6 +20,11 @@ None.
 7. No ready time is later than the worst frequencies in the band need, and "not ready" is said only
    if some of them really aren't.
 8. No shaper that was tried is ready sooner than the one that's reported.
+9. While an exposure is open, no frequencies in the band take the image more than 2% over the
+   tolerance, counting every earlier move of the night.
+10. No exposure opens later than the worst frequencies need, and one is missed only if some really
+    miss it.
+11. No shaper that was tried has a better night than the best one.
 
 ## Other rules
 - When both ways are exactly half a turn, the azimuth goes toward the middle of its travel, and
@@ -23,7 +32,8 @@ None.
 - A direction is chosen without looking ahead. Within ±270°, going from 90° to 265° and then 275°
   turns 525° in all, where 195° would do.
 - A pointing that's out of reach moves neither axis, and planning goes on from the same place.
-- Every move starts at rest, even if the one before was never ready. Both axes start together.
+- In `plan`, and in `trace` without `--night`, every move starts at rest, even if the one before was
+  never ready. Both axes always start together.
 - Both axes use the same kind of shaper, each tuned to its own modes.
 - The error is measured at the axes, as `hypot(azimuth error, elevation error)`, with no
   `cos(elevation)` factor.
@@ -45,3 +55,21 @@ None.
   takes at least one tick. Times are shown rounded up to a millisecond.
 - A field that the program doesn't know is refused, so that a misspelling can't pass for a default.
 - A move has at most 5,000,000 ticks. If any has more, `plan` names it and prints no table.
+
+## Other rules of a night
+- It has `plan`'s routes, commands and deadlines, and starts at rest. Ringing carries over from all
+  earlier moves, and each mode keeps one real frequency all night.
+- An exposure opens at its move's first tick from which, if no move followed, the image would stay
+  within tolerance both to `plan`'s last tick and to the close, inclusive. If that's not by the
+  deadline, it's missed, even if it's 0 s long.
+- The telescope is free at the close, or at the deadline after a miss, but never sooner than one tick
+  after the command ends, even one that moves nothing. The next move starts then, and the night ends
+  when it's last free.
+- A pointing that's out of reach takes no time, and isn't counted as missed.
+- The best shaper misses fewest, and then ends on the soonest tick. Ties go as in `plan`.
+- The time saved is the difference of the two printed ends, or a dash if either shaper missed any.
+- `night` and `trace --night` go by the same errors. They cover the band for the whole night, so
+  within the 2%, even the first move's can differ from `plan`'s, or change as pointings are added.
+- Both refuse the whole file if a move is too long for `plan`, or if its deadline plus its exposure
+  is over 5,000,000 ticks, and name the first such move. The night itself has no limit, and only one
+  move's ticks are held in memory for each shaper.
