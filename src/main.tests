@@ -120,6 +120,31 @@ test "every command refuses damping under 0.001 with a frequency error" with sce
   })
 }
 
+// Two pointings, of which the second is exposed for this many seconds.
+fn second_exposed_for(seconds: Str) -> Text {
+  telescope([("near", 250.0, 48.0), ("back", 260.0, 45.0)])
+    .replace(`"back"`, "\"back\", \"exposure_s\": {seconds}")
+}
+
+test "every command refuses an exposure that's negative or too long" with scenarios {
+  (seconds, reason) = each(("-1", "can't be negative"), ("50001", "is more than 5,000,000 ticks"))
+  with_file(second_exposed_for(seconds), () => {
+    for command in ["plan in.json", "shapers in.json", "trace in.json 1"] {
+      expect run_command(command) == refusal("pointings[1].exposure_s: {reason}")
+    }
+  })
+}
+
+test "an exposure changes no plan, list of shapers or plain trace" with scenarios {
+  with_file("", () => {
+    for command in ["plan - --all", "shapers -", "trace - 2"] {
+      unexposed = run_command(command, input: second_exposed_for("0"))
+      expect unexposed.exit_code == 0
+      expect run_command(command, input: second_exposed_for("50000")) == unexposed
+    }
+  })
+}
+
 test "with no frequency error, an undamped mode is planned" with scenarios {
   with_file("", () => {
     expect_plan(lightly_damped(0, 0.0), "180.0000 0.0000 50.8000 ZVD-1 11.750 11.700")

@@ -5,7 +5,7 @@ import ./structure { FrequencyError, Mode }
 import ./travel { Angle, CountsPerTurn, Degrees, Travel, turn }
 
 pub data Axis { drive: Drive, modes: List<Mode>, start: Angle } where drive.travel.allows(start)
-pub data Pointing { name: Text, azimuth: Angle, elevation: Angle }
+pub data Pointing { name: Text, azimuth: Angle, elevation: Angle, exposure_ticks: Size = 0 }
 
 pub data Setup {
   tick_hz: TickRate,
@@ -49,7 +49,12 @@ data AxisFile {
   modes: List<Mode>,
 }
 
-data PointingFile { name: Text, azimuth_deg: FileAngle, elevation_deg: FileAngle }
+data PointingFile {
+  name: Text,
+  azimuth_deg: FileAngle,
+  elevation_deg: FileAngle,
+  exposure_s: Seconds = 0.0,
+}
 
 // The least damping that a mode may have if there's a frequency error.
 const least_damping = 0.001
@@ -75,11 +80,7 @@ pub fn parse(source: [u8]) -> Setup {
     settle_ticks: file.ticks(file.max_settle_s, "max_settle_s"),
     azimuth: file.axis(file.azimuth, "azimuth"),
     elevation: file.axis(file.elevation, "elevation"),
-    pointings: file.pointings.map(pointing => Pointing {
-      name: pointing.name,
-      azimuth: degrees(pointing.azimuth_deg),
-      elevation: degrees(pointing.elevation_deg),
-    }),
+    pointings: List.filled_by(file.pointings.size, index => file.pointing(index)),
   }
 }
 
@@ -129,6 +130,16 @@ fn SetupFile.axis(self, axis: AxisFile, path: Str) -> Axis {
   }
 
   Axis { drive, modes: axis.modes, start }
+}
+
+fn SetupFile.pointing(self, index: Int) -> Pointing {
+  written = @pointings[index]
+  Pointing {
+    name: written.name,
+    azimuth: degrees(written.azimuth_deg),
+    elevation: degrees(written.elevation_deg),
+    exposure_ticks: @ticks(written.exposure_s, "pointings[{index}].exposure_s"),
+  }
 }
 
 fn degrees(value: F64) -> Degrees {

@@ -39,6 +39,24 @@ test "times and angles are rounded to the nearest" {
   expect parse(with_change("260", "1.0000000006")).azimuth.start == 1.000000001
 }
 
+test "an exposure is rounded to the nearest tick, and is 0 if it's left out" {
+  (field, ticks) = each(
+    ("", 0),
+    (`"exposure_s": 0.254,`, 25),
+    (`"exposure_s": 0.256,`, 26),
+    (`"exposure_s": 50000.004,`, 5_000_000),
+  )
+
+  expect parse(with_change(`"Vega",`, "\"Vega\", {field}")).pointings[0].exposure_ticks == ticks
+}
+
+test "an exposure that's negative or too long is refused" {
+  expect complaint(`"Vega",`, `"Vega", "exposure_s": -0.001,`)
+    == "pointings[0].exposure_s: can't be negative"
+  expect complaint(`"Vega",`, `"Vega", "exposure_s": 50000.006,`)
+    == "pointings[0].exposure_s: is more than 5,000,000 ticks"
+}
+
 test "a mode at exactly half the tick rate is refused" {
   exact = with_change(`percent": 5`, `percent": 0`)
   expect parse(exact.replace("3.4", "49.999")) succeeds
