@@ -62,7 +62,7 @@ data Swing { low: [F64; lanes], high: [F64; lanes] }
 
 const no_swing = Swing { low: [F64.infinity(); lanes], high: [-F64.infinity(); lanes] }
 
-// Applies each change of speed in turn, and widens its swing by the deflections one tick later.
+// At each tick, widens its swing by the deflections, and then applies its change of speed.
 simd fn Bank.advance(edit self, kicks: [F64], edit swings: [Swing]) {
   require kicks.size == swings.size
 
@@ -71,9 +71,9 @@ simd fn Bank.advance(edit self, kicks: [F64], edit swings: [Swing]) {
     var deflections = [0.0; bank_size]
     for at in 0..bank_size {
       (x, y) = (re[at] + kick, im[at])
+      deflections[at] = @gain[at] * y
       re[at] = x * @rotation_re[at] - y * @rotation_im[at]
       im[at] = x * @rotation_im[at] + y * @rotation_re[at]
-      deflections[at] = @gain[at] * im[at]
     }
 
     var low = swings[tick].low, high = swings[tick].high
@@ -90,6 +90,25 @@ simd fn Bank.advance(edit self, kicks: [F64], edit swings: [Swing]) {
 
   @re = re
   @im = im
+}
+
+// Skips ticks in which the command is still, by squaring each rotation.
+fn Bank.coast(edit self, ticks: Size) {
+  for at in 0..bank_size {
+    var state = (@re[at], @im[at]), rotation = (@rotation_re[at], @rotation_im[at]), left = ticks
+    while left > 0 {
+      if left % 2 == 1 { state = complex_product(state, rotation) }
+      rotation = complex_product(rotation, rotation)
+      left /= 2
+    }
+
+    @re[at] = state.0
+    @im[at] = state.1
+  }
+}
+
+fn complex_product(a: (F64, F64), b: (F64, F64)) -> (F64, F64) {
+  (a.0 * b.0 - a.1 * b.1, a.0 * b.1 + a.1 * b.0)
 }
 
 // The modes add up, so taking the extremes of each covers every mix of wrong frequencies.
@@ -114,37 +133,59 @@ fn offsets_to_errors(edit offsets: [F64], kicks: [F64], edit banks_by_mode: [Lis
   for tick, edit offset in offsets { offset = max(lowest[tick].abs(), highest[tick].abs()) }
 }
 
-// An axis's modes, each of whose frequencies may be anywhere in its band.
-pub data Structure { modes: [Mode], frequency_error: FrequencyError, tick_hz: Int }
+// How an axis is ringing at one tick, for every frequency that's simulated.
+pub type Ringing { banks_by_mode: List<List<Bank>> }
 
-// Takes how far the command is from its target at each tick, starting at rest, and returns how far
-// the image may be. Each error is one that some mix of frequencies really gives. How near that is
-// to the worst depends on `tolerance`, which is in counts like the rest (see ./band).
-pub fn Structure.errors(self, take offsets: List<F64>, tolerance: F64) -> List<F64> {
+// Takes how far the command is from its target at each tick, and returns how far the image may be.
+// Each error is one that some mix of frequencies really gives. The command is still before the
+// first of these ticks and after the last, and the ringing is left as it is one tick after the
+// last.
+pub fn Ringing.follow(edit self, take offsets: List<F64>) -> List<F64> {
   kicks = speed_changes(offsets)
-  shaking = Shaking {
-    tick_hz: @tick_hz,
-    ticks: kicks.size,
-    total_kick: kicks.sum(kick => kick.abs()),
-  }
-
-  slack = slack_share * tolerance / F64(@modes.size) + noise_floor
-  var banks_by_mode = @modes.map(mode => {
-    scales = band.scales(mode, @frequency_error, shaking, slack)
-    scales.chunks(bank_size).map(chunk => Bank(mode, chunk, @tick_hz))
-  })
-
   for start in 0..kicks.size by block_ticks {
     end = min(start + block_ticks, kicks.size)
-    offsets_to_errors(edit offsets[start..end], kicks[start..end], edit banks_by_mode)
+    offsets_to_errors(edit offsets[start..end], kicks[start..end], edit @banks_by_mode)
   }
 
   offsets
 }
 
+// Lets this many ticks pass with the command still, far sooner than `follow` would.
+pub fn Ringing.coast(edit self, ticks: Size) {
+  for edit banks in @banks_by_mode {
+    for edit bank in banks { bank.coast(ticks) }
+  }
+}
+
+// An axis's modes, each of whose frequencies may be anywhere in its band.
+pub data Structure { modes: [Mode], frequency_error: FrequencyError, tick_hz: Int }
+
+// The axis before it has moved. `ticks` and `kick` must cover all that it's going to follow, since
+// the frequencies are chosen once. How near its errors are to the worst depends on `tolerance`,
+// which is in counts like the rest (see ./band).
+pub fn Structure.at_rest(self, ticks: Size, kick: F64, tolerance: F64) -> Ringing {
+  shaking = Shaking { tick_hz: @tick_hz, ticks, total_kick: kick }
+  slack = slack_share * tolerance / F64(@modes.size) + noise_floor
+  banks_by_mode = @modes.map(mode => {
+    scales = band.scales(mode, @frequency_error, shaking, slack)
+    scales.chunks(bank_size).map(chunk => Bank(mode, chunk, @tick_hz))
+  })
+
+  Ringing { banks_by_mode }
+}
+
+// The errors of one command that starts at rest.
+pub fn Structure.errors(self, take offsets: List<F64>, tolerance: F64) -> List<F64> {
+  var ringing = @at_rest(offsets.size, total_kick(offsets), tolerance)
+  ringing.follow(offsets)
+}
+
+// The sum of the sizes of a command's changes of speed.
+pub fn total_kick(offsets: [F64]) -> F64 { speed_changes(offsets).sum(kick => kick.abs()) }
+
 fn speed_changes(offsets: [F64]) -> List<F64> {
   List.filled_by(offsets.size, tick => {
-    (before, last) = (offsets[max(tick - 2, 0)], offsets[max(tick - 1, 0)])
-    (offsets[tick] - last) - (last - before) + noise_floor
+    (before, after) = (offsets[max(tick - 1, 0)], offsets[min(tick + 1, offsets.size - 1)])
+    (after - offsets[tick]) - (offsets[tick] - before) + noise_floor
   })
 }

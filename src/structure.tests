@@ -88,6 +88,24 @@ test "ringing that has died away never reaches the floats that are slow" {
   expect errors[5000..].all(error => error < 1e-50 and error.powi(2) >= F64.smallest_normal())
 }
 
+test "ringing carries over from one command to the next, across any wait" {
+  modes = [
+    Mode { frequency_hz: 2.0, damping_ratio: each(0.0, 0.01), coupling: 0.7 },
+    Mode { frequency_hz: 5.5, damping_ratio: 0.002, coupling: -0.2 },
+  ]
+
+  // The first command stops dead, so its last change of speed is a large one.
+  (first, wait, second) = ([-9.0, -5.0, 0.0], each(0, 1, 2, 7, 300), [0.0, 4.0, 6.0, 6.0, 6.0])
+  whole = (copy first[..]) + List.filled(wait, 0.0) + (copy second[..])
+  structure = Structure { modes, frequency_error: each(0.0, 0.1), tick_hz: 50 }
+
+  var ringing = structure.at_rest(whole.size, total_kick(whole), 0.001)
+  _ = ringing.follow(copy first[..])
+  ringing.coast(wait)
+  at_once = structure.errors(whole, 0.001)[first.size + wait..]
+  for tick, error in ringing.follow(copy second[..]) { expect error.is_near(at_once[tick], 1e-9) }
+}
+
 // These go further than a telescope's moves do: a few sudden jumps, and then a long wait.
 type Digit = Int where 0 <= it <= 9
 type Jumps = List<(u8, i16)> where 1 <= it.size <= 4
