@@ -60,6 +60,15 @@ pub fn one_star(
     """
 }
 
+// Replaces a file's pointings. Each is a name, an azimuth, an elevation and an exposure.
+pub fn exposing(file: Str, pointings: [(Str, F64, F64, F64)]) -> Text {
+  listed = pointings.map(((name, azimuth, elevation, seconds)) => {
+    "\{\"name\": \"{name}\", \"azimuth_deg\": {azimuth}, \"elevation_deg\": {elevation}, \"exposure_s\": {seconds}}"
+  })
+
+  "{file.cut_text(`"pointings"`).0}\"pointings\": [{listed.join(", ")}]}"
+}
+
 fn modes_json(modes: [(F64, F64, F64)]) -> Text {
   listed = modes.map(((hz, damping, coupling)) => {
     "\{\"frequency_hz\": {hz}, \"damping_ratio\": {damping}, \"coupling\": {coupling}}"

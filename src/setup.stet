@@ -1,7 +1,7 @@
 // Reads the JSON file that describes a telescope and its pointings.
 import json { Json }
 import ./motion { Drive, Rate, TickRate, max_ticks }
-import ./structure { FrequencyError, Mode }
+import ./structure { FrequencyError, Mode, Structure }
 import ./travel { Angle, CountsPerTurn, Degrees, Travel, turn }
 
 pub data Axis { drive: Drive, modes: List<Mode>, start: Angle } where drive.travel.allows(start)
@@ -16,6 +16,14 @@ pub data Setup {
   elevation: Axis,
   pointings: List<Pointing>,
 } where azimuth.drive.tick_hz == tick_hz and elevation.drive.tick_hz == tick_hz
+
+pub fn Setup.structure(self, axis: Axis) -> Structure {
+  Structure { modes: axis.modes, frequency_error: @frequency_error, tick_hz: @tick_hz }
+}
+
+pub fn Setup.tolerance_counts(self, axis: Axis) -> F64 {
+  @tolerance_arcsec / axis.drive.travel.arcseconds_per_count()
+}
 
 // `path` says where in the file the mistake is, as in "azimuth.modes[0].frequency_hz".
 pub data Invalid { path: Text, reason: Text }

@@ -3,7 +3,6 @@ import ./motion { Motion, TooLong, max_ticks }
 import ./route { Leg, is_allowed }
 import ./setup { Axis, Setup }
 import ./shaper { Design, Kind, Shaper, designs }
-import ./structure { Structure }
 
 // One design, tuned to each axis's own modes.
 pub data Candidate { design: Design, azimuth: Shaper, elevation: Shaper }
@@ -132,7 +131,7 @@ pub fn Slew.errors(self, setup: Setup, candidate: Candidate) -> List<F64> {
 
   azimuth = axis_errors(setup, setup.azimuth, @azimuth, candidate.azimuth, @last_tick)
   elevation = axis_errors(setup, setup.elevation, @elevation, candidate.elevation, @last_tick)
-  List.filled_by(@last_tick + 1, tick => (azimuth[tick].powi(2) + elevation[tick].powi(2)).sqrt())
+  image_errors(setup, azimuth, elevation)
 }
 
 fn axis_errors(
@@ -142,18 +141,22 @@ fn axis_errors(
   shaper: Shaper,
   last_tick: Size,
 ) -> List<F64> {
-  arcseconds = axis.drive.travel.arcseconds_per_count()
-  command = motion.command(shaper)
-  offsets = List.filled_by(last_tick + 1, tick => F64(command.count_at(tick) - motion.target))
-  structure = Structure {
-    modes: axis.modes,
-    frequency_error: setup.frequency_error,
-    tick_hz: setup.tick_hz,
-  }
+  setup.structure(axis).errors(offsets(motion, shaper, last_tick), setup.tolerance_counts(axis))
+}
 
-  var errors = structure.errors(offsets, setup.tolerance_arcsec / arcseconds)
-  for edit error in errors { error *= arcseconds }
-  errors
+// How many counts the command is from its target at each tick.
+pub fn offsets(motion: Motion, shaper: Shaper, last_tick: Size) -> List<F64> {
+  command = motion.command(shaper)
+  List.filled_by(last_tick + 1, tick => F64(command.count_at(tick) - motion.target))
+}
+
+// Turns each axis's errors, in its own counts, into the image's, in arcseconds.
+pub fn image_errors(setup: Setup, azimuth: [F64], elevation: [F64]) -> List<F64> {
+  across = setup.azimuth.drive.travel.arcseconds_per_count()
+  up = setup.elevation.drive.travel.arcseconds_per_count()
+  List.filled_by(azimuth.size, tick => {
+    ((azimuth[tick] * across).powi(2) + (elevation[tick] * up).powi(2)).sqrt()
+  })
 }
 
 // Whether every error from this tick to the end is within the tolerance.
@@ -162,7 +165,7 @@ pub spec fn stays_within(errors: [F64], tolerance: F64, from: Int) -> Bool {
 }
 
 // The first tick from which the image stays within tolerance, or the list's size if it never does.
-fn steady_from(errors: [F64], tolerance: F64) -> Size {
+pub fn steady_from(errors: [F64], tolerance: F64) -> Size {
   claim result <= errors.size and stays_within(errors, tolerance, result)
   claim result == 0 or not errors[result - 1] <= tolerance
 

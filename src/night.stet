@@ -1,0 +1,82 @@
+// Runs all the pointings in order under one shaper.
+import ./motion { TooLong }
+import ./plan { MoveTooLong }
+import ./route { AxisName, legs }
+import ./setup { Setup }
+import ./shaper { Design }
+import ./slew { Candidate, Slew, offsets }
+import ./structure { total_kick }
+import ./visit { Mount, Visit }
+
+// What a pointing calls for, whichever shaper is used.
+pub type Stop = out_of_reach(AxisName) | in_reach(Visit)
+
+// Returns a stop for each pointing.
+pub fn stops(setup: Setup, tried: [Candidate]) -> List<Stop> {
+  var found = List<Stop>()
+  for at, leg in legs(setup) {
+    if leg.blocked_by is some(axis) {
+      found.push(:out_of_reach(axis))
+      continue
+    }
+
+    visit = Visit(Slew(setup, leg, tried), setup.pointings[at].exposure_ticks) catch TooLong(_) {
+      fail MoveTooLong { number: at + 1 }
+    }
+
+    found.push(:in_reach(visit))
+  }
+
+  found
+}
+
+// The mount as the night begins. A mode keeps its frequency all night, so those that are simulated
+// have to be close enough for all of its moves together.
+fn at_rest(setup: Setup, stops: [Stop], candidate: Candidate) -> Mount {
+  var ticks = 0, across = 0.0, up = 0.0
+  for stop in stops {
+    :in_reach(visit) = stop else continue
+    command_end = visit.slew.command_end(candidate)
+    ticks += visit.horizon() + 1
+    across += total_kick(offsets(visit.slew.azimuth, candidate.azimuth, command_end))
+    up += total_kick(offsets(visit.slew.elevation, candidate.elevation, command_end))
+  }
+
+  (azimuth, elevation) = (setup.azimuth, setup.elevation)
+  Mount {
+    azimuth: setup.structure(azimuth).at_rest(ticks, across, setup.tolerance_counts(azimuth)),
+    elevation: setup.structure(elevation).at_rest(ticks, up, setup.tolerance_counts(elevation)),
+  }
+}
+
+// What came of a pointing, in ticks from the night's start.
+pub type Slot =
+  | out_of_reach(AxisName)
+  | missed(start: Int)
+  | exposed(start: Int, open: Int, close: Int)
+
+// One shaper's night, which has a slot for each pointing, and ends when the telescope is last free.
+pub data Night { design: Design, slots: List<Slot>, end: Int }
+
+pub fn Night.new(setup: Setup, stops: [Stop], candidate: Candidate) -> Night {
+  var mount = at_rest(setup, stops, candidate), slots = List<Slot>(), now = 0
+  for stop in stops {
+    match stop {
+      :out_of_reach(axis) => slots.push(:out_of_reach(axis))
+      :in_reach(visit) => {
+        run = visit.run(setup, candidate, mount)
+        slots.push(match run.open {
+          some(open) => :exposed(now, now + open, now + open + visit.exposure)
+          none => :missed(now)
+        })
+
+        now += run.free
+        mount = run.after
+      }
+    }
+  }
+
+  Night { design: candidate.design, slots, end: now }
+}
+
+pub fn Night.misses(self) -> Int { @slots.count(slot => slot is :missed(_)) }

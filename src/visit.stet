@@ -1,0 +1,65 @@
+// One move of a night and its exposure, on a telescope that may still be ringing from earlier ones.
+import ./motion { Motion, TooLong, max_ticks }
+import ./setup { Setup }
+import ./shaper { Shaper }
+import ./slew { Candidate, Slew, image_errors, offsets, steady_from }
+import ./structure { Ringing }
+
+// A move as `plan` has it, and how many ticks its exposure lasts.
+pub type Visit { pub readonly slew: Slew, pub readonly exposure: Size }
+
+pub fn Visit.new(take slew: Slew, exposure: Size) -> Visit {
+  if slew.deadline + exposure > max_ticks { fail TooLong {} }
+  Visit { slew, exposure }
+}
+
+// The last tick that's simulated. Even with no exposure, the telescope may only be free a tick
+// after the deadline.
+pub fn Visit.horizon(self) -> Size { max(@slew.last_tick, @slew.deadline + max(@exposure, 1)) }
+
+// The tick at which the exposure opens, or none if it's missed.
+fn Visit.opening(self, errors: [F64], tolerance: F64) -> Size? {
+  open = steady_from(errors[..=@slew.last_tick], tolerance)
+  if open > @slew.deadline { return none }
+
+  // If the image strays after the last tick, opening later would only take in more of that.
+  if errors[open..=open + @exposure].all(error => error <= tolerance) { open } else { none }
+}
+
+// How both axes are ringing as a move starts.
+pub data Mount { azimuth: Ringing, elevation: Ringing }
+
+// How a visit goes, in ticks from its start. `errors` are in arcseconds, as if no move followed,
+// and `after` is the mount at the tick when it's `free`.
+pub data Run { errors: List<F64>, open: Size?, free: Size, after: Mount }
+
+pub fn Visit.run(self, setup: Setup, candidate: Candidate, take mount: Mount) -> Run {
+  (command_end, horizon) = (@slew.command_end(candidate), @horizon())
+  errors = image_errors(
+    setup,
+    follow(edit mount.azimuth, @slew.azimuth, candidate.azimuth, command_end, horizon),
+    follow(edit mount.elevation, @slew.elevation, candidate.elevation, command_end, horizon),
+  )
+
+  open = @opening(errors, setup.tolerance_arcsec)
+  done = if open is some(tick) { tick + @exposure } else { @slew.deadline }
+  free = max(done, command_end + 1)
+
+  mount.azimuth.coast(free - (command_end + 1))
+  mount.elevation.coast(free - (command_end + 1))
+  Run { errors, open, free, after: mount }
+}
+
+// Returns one axis's errors up to the horizon. It isn't known yet when the next move starts, so the
+// ringing is left as it is at the soonest tick, which is the one after the command ends.
+fn follow(
+  edit ringing: Ringing,
+  motion: Motion,
+  shaper: Shaper,
+  command_end: Size,
+  horizon: Size,
+) -> List<F64> {
+  moving = ringing.follow(offsets(motion, shaper, command_end))
+  var left_alone = copy ringing
+  moving + left_alone.follow(List.filled(horizon - command_end, 0.0))
+}
