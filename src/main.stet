@@ -3,6 +3,7 @@ import cli
 import io
 import system
 import ./motion { max_ticks }
+import ./night
 import ./plan { MoveTooLong }
 import ./report
 import ./setup { Invalid, Setup }
@@ -13,6 +14,7 @@ import ./trace { NoTrace, Trace }
 // pointings, in JSON. Give - to read standard input.
 type Command =
   | plan(file: cli.FileOrDash, PlanOptions)  // report the best shaper and ready time for every move
+  | night(file: cli.FileOrDash)  // run all the pointings under one shaper, and name the best
   | shapers(file: cli.FileOrDash)  // list each shaper's delays and weights
   | trace(file: cli.FileOrDash, move: Int, TraceOptions)  // print one move tick by tick, as CSV
 
@@ -28,7 +30,7 @@ Command is cli.Cli
 PlanOptions is cli.Cli
 TraceOptions is cli.Cli { shaper as "--shaper NAME" }
 
-// Some move is out of reach, or is never ready.
+// Some move is out of reach, is never ready, or misses its exposure.
 const exit_not_ready: u8 = 1
 const exit_error: u8 = 2
 
@@ -45,6 +47,14 @@ fn run(command: Command) -> u8 {
       moves = plan.moves(telescope)
       print(report.plan_table(moves, telescope.tick_hz, options.all))
       if moves.all(move => move.is_ready()) { 0 } else { exit_not_ready }
+    }
+    :night(file) => {
+      telescope = read_setup(file)
+      tried = candidates(telescope)
+      nights = night.nights(telescope, night.stops(telescope, tried), tried)
+      shown_at = night.best_of(nights)
+      print(report.night_tables(telescope, nights, shown_at))
+      if nights[shown_at].is_complete() { 0 } else { exit_not_ready }
     }
     :shapers(file) => {
       print(report.shaper_table(candidates(read_setup(file))))

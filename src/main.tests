@@ -2,7 +2,7 @@
 import csv
 import server/scenarios { CommandResult, run_command }
 import ./model { Row }
-import ./samples { Settings, one_star, telescope }
+import ./samples { Settings, example_azimuth, example_elevation, one_night, one_star, telescope }
 
 fn with_file(contents: Str, scene: fn()) {
   scenarios.run(main, autostart: false, files: [("in.json", contents)], scene)
@@ -112,7 +112,7 @@ fn expect_plan(file: Str, cells: Str) {
 
 test "every command refuses damping under 0.001 with a frequency error" with scenarios {
   with_file(lightly_damped(10, 0.0009), () => {
-    for command in ["plan in.json", "shapers in.json", "trace in.json 1"] {
+    for command in ["plan in.json", "night in.json", "shapers in.json", "trace in.json 1"] {
       expect run_command(command) == refusal(
         "elevation.modes[0].damping_ratio: must be at least 0.001, unless frequency_error_percent is 0"
       )
@@ -129,7 +129,7 @@ fn second_exposed_for(seconds: Str) -> Text {
 test "every command refuses an exposure that's negative or too long" with scenarios {
   (seconds, reason) = each(("-1", "can't be negative"), ("50001", "is more than 5,000,000 ticks"))
   with_file(second_exposed_for(seconds), () => {
-    for command in ["plan in.json", "shapers in.json", "trace in.json 1"] {
+    for command in ["plan in.json", "night in.json", "shapers in.json", "trace in.json 1"] {
       expect run_command(command) == refusal("pointings[1].exposure_s: {reason}")
     }
   })
@@ -272,6 +272,186 @@ test "a trace names the azimuth's limits, or a move that's too long" with scenar
   with_file(file, () => {
     expect run_command("trace in.json 1") == refusal("move 1 is past the azimuth limits")
     expect run_command("trace in.json 2")
+      == refusal("move 2 needs more than 5,000,000 ticks to simulate")
+  })
+}
+
+fn expect_night(file: Str, tables: Str) {
+  with_file(file, () => {
+    expect run_command("night in.json") == CommandResult { stdout: "{tables}\n" }
+  })
+}
+
+test "night shows the best shaper's times, and what each shaper saves" with scenarios {
+  file = one_night(
+    Settings { tick_hz: 100, tolerance: 0.1, error_percent: 0 },
+    example_azimuth,
+    example_elevation,
+    [
+      ("Altair", 204.6, 58.1, 30.0),
+      ("nod", 204.61, 58.1, 1.0),
+      ("back", 204.6, 58.1, 1.0),
+      ("nod", 204.61, 58.1, 0.254),
+      ("Vega", 288.9, 61.4, 60.0),
+    ],
+  )
+
+  tables = """
+    move  pointing  start s   open s  close s
+       1  Altair      0.000   14.890   44.890
+       2  nod        44.890   45.680   46.680
+       3  back       46.680   47.470   48.470
+       4  nod        48.470   49.260   49.510
+       5  Vega       49.510  189.960  249.960
+
+    shaper  missed  night s  saved s
+    ZVD-1        0  249.960   89.350
+    none         0  339.310    0.000
+    ZV-1         0  259.500   79.810
+    EI-1         0  249.960   89.350
+    ZVDD-1       0  263.690   75.620
+    ZV-2         0  253.350   85.960
+    ZVD-2        0  250.690   88.620
+    EI-2         0  250.690   88.620
+    ZVDD-2       0  255.060   84.250
+    """
+
+  expect_night(file, tables)
+}
+
+test "ringing carries over at every frequency in the band" with scenarios {
+  file = one_night(
+    Settings { tick_hz: 50, tolerance: 0.3, settle_s: 20 },
+    [(2.3, 0.05, 0.7)],
+    [(3.4, 0.04, 0.6)],
+    [("B", 180.05, 60.0, 0.6), ("A", 180.0, 60.0, 0.6), ("C", 180.05, 60.05, 0.6)],
+  )
+
+  tables = """
+    move  pointing  start s  open s  close s
+       1  B           0.000   1.020    1.620
+       2  A           1.620   2.840    3.440
+       3  C           3.440   4.580    5.180
+
+    shaper  missed  night s  saved s
+    EI-1         0    5.180   20.140
+    none         0   25.320    0.000
+    ZV-1         0   16.260    9.060
+    ZVD-1        0    7.840   17.480
+    ZVDD-1       0    5.340   19.980
+    """
+
+  expect_night(file, tables)
+}
+
+// A telescope whose unshaped moves ring for longer than it waits.
+fn impatient(pointings: [(Str, F64, F64, F64)]) -> Text {
+  settings = Settings { tick_hz: 30, tolerance: 0.5, error_percent: 0, settle_s: 3 }
+  one_night(settings, [(1.5, 0.02, 0.7)], [], pointings)
+}
+
+test "a night that misses less beats one that ends sooner" with scenarios {
+  tables = """
+    move  pointing  start s  open s  close s
+       1  M31         0.000   3.867   23.867
+       2  M33        23.867  28.967   48.967
+
+    shaper  missed  night s  saved s
+    ZV-1         0   48.967        -
+    none         2   15.734        -
+    ZVD-1        0   49.300        -
+    EI-1         0   49.300        -
+    ZVDD-1       0   49.600        -
+    """
+
+  expect_night(impatient([("M31", 183.0, 61.0, 20.0), ("M33", 185.0, 58.0, 20.0)]), tables)
+}
+
+test "an exposure is missed if two close modes add up after plan's last tick" with scenarios {
+  file = one_night(
+    Settings { tick_hz: 200, tolerance: 0.1, error_percent: 0, settle_s: 5 },
+    [(2.1, 0.002, 0.5), (2.12, 0.002, -0.5)],
+    example_elevation,
+    [("deep field", 180.007, 60.0, 40.0)],
+  )
+
+  tables = """
+    move  pointing    start s  open s  close s
+       1  deep field    0.000   0.790   40.790
+
+    shaper  missed  night s  saved s
+    ZV-2         0   40.790        -
+    none         1    6.785        -
+    ZV-1         1    6.785        -
+    ZVD-1        1    6.785        -
+    EI-1         1    6.785        -
+    ZVDD-1       1    6.785        -
+    ZVD-2        0   41.230        -
+    EI-2         0   41.230        -
+    ZVDD-2       0   41.655        -
+    """
+
+  expect_night(file, tables)
+}
+
+test "a night may have more ticks than a move can" with scenarios {
+  set_time_limit(120s)
+  file = one_night(
+    Settings { tick_hz: 1000, tolerance: 5.0, error_percent: 0 },
+    [],
+    [],
+    [
+      ("focus", 182.0, 60.0, 0.0),
+      ("stay", 182.0, 60.0, 0.0),
+      ("deep 1", 180.0, 60.0, 1800.0),
+      ("deep 2", 180.0, 61.0, 1800.0),
+      ("deep 3", 181.0, 61.0, 1800.0),
+    ],
+  ).replace(`"modes"`, `"ramp_s": 0, "modes"`)
+
+  tables = """
+    move  pointing   start s    open s   close s
+       1  focus        0.000     2.776     2.776
+       2  stay         2.829     2.829     2.829
+       3  deep 1       2.830     5.606  1805.606
+       4  deep 2    1805.606  1808.360  3608.360
+       5  deep 3    3608.360  3610.307  5410.307
+
+    shaper  missed   night s  saved s
+    none         0  5410.307    0.000
+    """
+
+  expect_night(file, tables)
+}
+
+test "a night with no pointings ends at once, and the simplest shaper wins the tie" with scenarios {
+  tables = """
+    move  pointing  start s  open s  close s
+
+    shaper  missed  night s  saved s
+    none         0    0.000    0.000
+    ZV-1         0    0.000    0.000
+    ZVD-1        0    0.000    0.000
+    EI-1         0    0.000    0.000
+    ZVDD-1       0    0.000    0.000
+    """
+
+  expect_night(telescope([]), tables)
+}
+
+test "a miss or a pointing that's out of reach makes a night's exit code 1" with scenarios {
+  (elevation, tolerance, remark) =
+    each((5.0, 2.0, "past the elevation limits"), (48.0, 0.001, "missed"))
+  file = telescope([("here", 260.0, 45.0), ("star", 250.0, elevation)])
+  with_file(file.replace(`_arcsec": 2`, "_arcsec\": {tolerance}"), () => {
+    listed = run_command("night in.json")
+    expect listed.exit_code == 1 and listed.stdout.lines()[2].ends_with("-  {remark}")
+  })
+}
+
+test "a night is refused if a move's deadline and exposure are too long together" with scenarios {
+  with_file(second_exposed_for("49990"), () => {
+    expect run_command("night in.json")
       == refusal("move 2 needs more than 5,000,000 ticks to simulate")
   })
 }

@@ -1,4 +1,5 @@
-// Runs all the pointings in order under one shaper.
+// Runs all the pointings in order under each shaper, and picks the best.
+import parallel
 import ./motion { TooLong }
 import ./plan { MoveTooLong }
 import ./route { AxisName, legs }
@@ -80,3 +81,16 @@ pub fn Night.new(setup: Setup, stops: [Stop], candidate: Candidate) -> Night {
 }
 
 pub fn Night.misses(self) -> Int { @slots.count(slot => slot is :missed(_)) }
+
+pub fn Night.is_complete(self) -> Bool { @slots.all(slot => slot is :exposed(_, _, _)) }
+
+// Every shaper's night, in the order that they were tried.
+pub fn nights(setup: Setup, stops: [Stop], tried: [Candidate]) -> List<Night> {
+  parallel.map(tried, candidate => Night(setup, stops, candidate))
+}
+
+// The place of the night that misses fewest, and then ends soonest. A tie goes to the first, which
+// is the simplest.
+pub fn best_of(nights: [Night]) -> Size {
+  nights.find_min_by(night => (night.misses(), night.end)) else panic("`none` is always tried")
+}

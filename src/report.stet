@@ -1,7 +1,9 @@
 // Lays out the results for people to read.
 import unicode { Align }
+import ./night { Night, Slot }
 import ./plan { Comparison, Move }
-import ./route { Leg }
+import ./route { AxisName, Leg }
+import ./setup { Setup }
 import ./shaper { whole }
 import ./slew { Candidate, Trial }
 import ./travel { Degrees }
@@ -16,7 +18,7 @@ pub fn plan_table(moves: [Move], tick_hz: Int, shows_all: Bool) -> Text {
     label: List<Text> = ["{move.number}", move.name]
     match move.outcome {
       :out_of_reach(axis) => {
-        rows.push(label + List.filled(6, Text("-")) + ["past the {axis.name} limits"])
+        rows.push(label + List.filled(6, Text("-")) + [out_of_reach(axis)])
       }
       :planned(comparison) => {
         rows.push(
@@ -30,6 +32,8 @@ pub fn plan_table(moves: [Move], tick_hz: Int, shows_all: Bool) -> Text {
   alignments: List<Align> = [:right, :left, :right, :right, :right, :left, :right, :right]
   unicode.format_table(rows, alignments)
 }
+
+fn out_of_reach(axis: AxisName) -> Text { "past the {axis.name} limits" }
 
 fn losers(comparison: Comparison, tick_hz: Int) -> List<List<Text>> {
   comparison.trials
@@ -60,6 +64,45 @@ fn trial_cells(trial: Trial, tick_hz: Int, take remarks: List<Text>) -> List<Tex
   cells
 }
 
+// The times of the night at `shown_at`, and then how each shaper's night compares with the first,
+// which is unshaped.
+pub fn night_tables(setup: Setup, nights: [Night], shown_at: Size) -> Text {
+  shown = nights[shown_at]
+  var times: List<List<Text>> = [["move", "pointing", "start s", "open s", "close s"]]
+  for at, slot in shown.slots {
+    label: List<Text> = ["{at + 1}", setup.pointings[at].name]
+    times.push(label + slot_cells(slot, setup.tick_hz))
+  }
+
+  var totals: List<List<Text>> = [["shaper", "missed", "night s", "saved s"]]
+  totals.push(total_cells(shown, nights[0], setup.tick_hz))
+  for at, night in nights {
+    if at != shown_at { totals.push(total_cells(night, nights[0], setup.tick_hz)) }
+  }
+
+  unicode.format_table(times, [:right, :left, :right, :right, :right])
+    + "\n"
+    + unicode.format_table(totals, [:left, :right, :right, :right])
+}
+
+fn slot_cells(slot: Slot, tick_hz: Int) -> List<Text> {
+  match slot {
+    :out_of_reach(axis) => ["-", "-", "-", out_of_reach(axis)]
+    :missed(start) => [seconds(start, tick_hz), "-", "-", "missed"]
+    :exposed(start, open, close) => [start, open, close].map(tick => seconds(tick, tick_hz))
+  }
+}
+
+fn total_cells(night: Night, unshaped: Night, tick_hz: Int) -> List<Text> {
+  saved = milliseconds(unshaped.end, tick_hz) - milliseconds(night.end, tick_hz)
+  [
+    night.design.name(),
+    "{night.misses()}",
+    seconds(night.end, tick_hz),
+    if night.misses() == 0 and unshaped.misses() == 0 { in_seconds(saved) } else { "-" },
+  ]
+}
+
 // A row for each delayed copy, ready to load into a controller.
 pub fn shaper_table(tried: [Candidate]) -> Text {
   var rows: List<List<Text>> = [["shaper", "axis", "delay ticks", "weight"]]
@@ -77,10 +120,14 @@ pub fn shaper_table(tried: [Candidate]) -> Text {
 
 fn angle(degrees: Degrees) -> Text { F64(degrees).to_fixed(4) }
 
-// Rounds up to a millisecond, so that a ready time is never shown early.
-fn seconds(ticks: Int, tick_hz: Int) -> Text {
-  milliseconds = (ticks * 1000).ceil_div(tick_hz)
-  "{milliseconds / 1000}.{(milliseconds % 1000).zero_pad(3)}"
+fn seconds(ticks: Int, tick_hz: Int) -> Text { in_seconds(milliseconds(ticks, tick_hz)) }
+
+// Rounds up, so that a ready time is never shown early.
+fn milliseconds(ticks: Int, tick_hz: Int) -> Int { (ticks * 1000).ceil_div(tick_hz) }
+
+fn in_seconds(count: Int) -> Text {
+  sign = if count < 0 { "-" } else { "" }
+  "{sign}{count.abs() / 1000}.{(count.abs() % 1000).zero_pad(3)}"
 }
 
 expect seconds(1205, 100) == "12.050"

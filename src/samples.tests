@@ -60,6 +60,20 @@ pub fn one_star(
     """
 }
 
+// The modes of the example's axes.
+pub const example_azimuth: List<(F64, F64, F64)> = [(2.1, 0.02, 0.7), (5.6, 0.015, 0.2)]
+pub const example_elevation: List<(F64, F64, F64)> = [(3.3, 0.02, 0.6), (7.9, 0.01, 0.25)]
+
+// A telescope with the example's drives and encoders, and these modes and pointings.
+pub fn one_night(
+  settings: Settings,
+  take azimuth: List<(F64, F64, F64)>,
+  take elevation: List<(F64, F64, F64)>,
+  pointings: [(Str, F64, F64, F64)],
+) -> Text {
+  exposing(one_star(settings, (1 << 28, azimuth), (1 << 28, elevation), (180.0, 60.0)), pointings)
+}
+
 // Replaces a file's pointings. Each is a name, an azimuth, an elevation and an exposure.
 pub fn exposing(file: Str, pointings: [(Str, F64, F64, F64)]) -> Text {
   listed = pointings.map(((name, azimuth, elevation, seconds)) => {
