@@ -3,23 +3,27 @@ import cli
 import io
 import system
 import ./motion { max_ticks }
-import ./night
+import ./night { Survey }
 import ./plan { MoveTooLong }
 import ./report
 import ./setup { Invalid, Setup }
-import ./slew { candidates }
+import ./slew { NoShaper, candidates }
 import ./trace { NoTrace, Trace }
 
 // Plans telescope moves that cancel their own ringing. FILE describes the telescope and its
 // pointings, in JSON. Give - to read standard input.
 type Command =
   | plan(file: cli.FileOrDash, PlanOptions)  // report the best shaper and ready time for every move
-  | night(file: cli.FileOrDash)  // run all the pointings under one shaper, and name the best
+  | night(file: cli.FileOrDash, NightOptions)  // run all the pointings in turn, under one shaper
   | shapers(file: cli.FileOrDash)  // list each shaper's delays and weights
   | trace(file: cli.FileOrDash, move: Int, TraceOptions)  // print one move tick by tick, as CSV
 
 data PlanOptions {
   all: Bool,  // also list the shapers that lost
+}
+
+data NightOptions {
+  shaper: Text?,  // show this shaper, such as none or ZVD-2, in place of the best
 }
 
 data TraceOptions {
@@ -28,6 +32,7 @@ data TraceOptions {
 
 Command is cli.Cli
 PlanOptions is cli.Cli
+NightOptions is cli.Cli { shaper as "--shaper NAME" }
 TraceOptions is cli.Cli { shaper as "--shaper NAME" }
 
 // Some move is out of reach, is never ready, or misses its exposure.
@@ -48,13 +53,11 @@ fn run(command: Command) -> u8 {
       print(report.plan_table(moves, telescope.tick_hz, options.all))
       if moves.all(move => move.is_ready()) { 0 } else { exit_not_ready }
     }
-    :night(file) => {
+    :night(file, options) => {
       telescope = read_setup(file)
-      tried = candidates(telescope)
-      nights = night.nights(telescope, night.stops(telescope, tried), tried)
-      shown_at = night.best_of(nights)
-      print(report.night_tables(telescope, nights, shown_at))
-      if nights[shown_at].is_complete() { 0 } else { exit_not_ready }
+      survey = Survey(telescope, options.shaper)
+      print(report.night_tables(telescope, survey))
+      if survey.nights[survey.shown_at].is_complete() { 0 } else { exit_not_ready }
     }
     :shapers(file) => {
       print(report.shaper_table(candidates(read_setup(file))))
@@ -74,6 +77,7 @@ fn main() -> u8 {
     message = match failure {
       io.Error(e) => "{e}"
       Invalid(e) => if e.path.is_empty() { e.reason } else { "{e.path}: {e.reason}" }
+      NoShaper(e) => e.reason
       NoTrace(e) => e.reason
       MoveTooLong(e) =>
         "move {e.number} needs more than {max_ticks.with_commas()} ticks to simulate"

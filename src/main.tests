@@ -455,3 +455,46 @@ test "a night is refused if a move's deadline and exposure are too long together
       == refusal("move 2 needs more than 5,000,000 ticks to simulate")
   })
 }
+
+test "--shaper shows a night that lost, with its misses and its exit code" with scenarios {
+  file = impatient([
+    ("M31", 183.0, 61.0, 10.0),
+    ("low", 183.0, 5.0, 100.0),
+    ("M31 again", 183.0, 61.0, 10.0),
+    ("gap", 330.0, 61.0, 100.0),
+    ("M33", 183.002, 61.0, 2.0),
+  ]).replace(`-270, "max_deg": 270`, `0, "max_deg": 300`)
+
+  tables = """
+    move  pointing   start s  open s  close s
+       1  M31          0.000       -        -  missed
+       2  low              -       -        -  past the elevation limits
+       3  M31 again    7.600       -        -  missed
+       4  gap              -       -        -  past the azimuth limits
+       5  M33         10.600       -        -  missed
+
+    shaper  missed  night s  saved s
+    none         3   14.834        -
+    ZV-1         0   26.367        -
+    ZVD-1        0   26.967        -
+    EI-1         0   26.967        -
+    ZVDD-1       0   27.534        -
+    """
+
+  with_file(file, () => {
+    expect run_command("night in.json --shaper none")
+      == CommandResult { exit_code: 1, stdout: tables + "\n" }
+  })
+}
+
+test "night takes a shaper's name as trace does, and lists that shaper first" with scenarios {
+  with_file(impatient([("M31", 183.0, 61.0, 20.0)]), () => {
+    listed = run_command("night in.json --shaper ei-1")
+    expect listed.exit_code == 0
+    expect listed.stdout.lines()[4..].map(line => line.cut(' ').0)
+      == ["EI-1", "none", "ZV-1", "ZVD-1", "ZVDD-1"]
+    expect run_command("night in.json --shaper none").exit_code == 1
+    expect run_command("night in.json --shaper ZV-2")
+      == refusal("there's no shaper ZV-2: choose from none, ZV-1, ZVD-1, EI-1, ZVDD-1")
+  })
+}

@@ -5,7 +5,7 @@ import ./plan { MoveTooLong }
 import ./route { AxisName, legs }
 import ./setup { Setup }
 import ./shaper { Design }
-import ./slew { Candidate, Slew, offsets }
+import ./slew { Candidate, Slew, candidates, named, offsets }
 import ./structure { total_kick }
 import ./visit { Mount, Visit }
 
@@ -84,13 +84,24 @@ pub fn Night.misses(self) -> Int { @slots.count(slot => slot is :missed(_)) }
 
 pub fn Night.is_complete(self) -> Bool { @slots.all(slot => slot is :exposed(_, _, _)) }
 
-// Every shaper's night, in the order that they were tried.
-pub fn nights(setup: Setup, stops: [Stop], tried: [Candidate]) -> List<Night> {
-  parallel.map(tried, candidate => Night(setup, stops, candidate))
-}
-
 // The place of the night that misses fewest, and then ends soonest. A tie goes to the first, which
 // is the simplest.
-pub fn best_of(nights: [Night]) -> Size {
+fn best_of(nights: [Night]) -> Size {
   nights.find_min_by(night => (night.misses(), night.end)) else panic("`none` is always tried")
+}
+
+// Every shaper's night, in the order that they were tried, and the place of the one to show.
+pub data Survey { nights: List<Night>, shown_at: Size }
+
+// Shows the shaper with this name, or else the best one.
+pub fn Survey.new(setup: Setup, shaper_name: Text?) -> Survey {
+  tried = candidates(setup)
+  all_stops = stops(setup, tried)
+
+  // A wrong name is refused before the long work begins.
+  var named_at: Size? = none
+  if shaper_name is some(name) { named_at = tried.find(named(tried, name)) }
+
+  nights = parallel.map(tried, candidate => Night(setup, all_stops, candidate))
+  Survey { shown_at: named_at else best_of(nights), nights }
 }

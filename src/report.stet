@@ -1,6 +1,6 @@
 // Lays out the results for people to read.
 import unicode { Align }
-import ./night { Night, Slot }
+import ./night { Night, Slot, Survey }
 import ./plan { Comparison, Move }
 import ./route { AxisName, Leg }
 import ./setup { Setup }
@@ -64,10 +64,9 @@ fn trial_cells(trial: Trial, tick_hz: Int, take remarks: List<Text>) -> List<Tex
   cells
 }
 
-// The times of the night at `shown_at`, and then how each shaper's night compares with the first,
-// which is unshaped.
-pub fn night_tables(setup: Setup, nights: [Night], shown_at: Size) -> Text {
-  shown = nights[shown_at]
+// The shown night's times, and then how each shaper's night compares with the unshaped one.
+pub fn night_tables(setup: Setup, survey: Survey) -> Text {
+  (shown, unshaped) = (survey.nights[survey.shown_at], survey.nights[0])
   var times: List<List<Text>> = [["move", "pointing", "start s", "open s", "close s"]]
   for at, slot in shown.slots {
     label: List<Text> = ["{at + 1}", setup.pointings[at].name]
@@ -75,9 +74,9 @@ pub fn night_tables(setup: Setup, nights: [Night], shown_at: Size) -> Text {
   }
 
   var totals: List<List<Text>> = [["shaper", "missed", "night s", "saved s"]]
-  totals.push(total_cells(shown, nights[0], setup.tick_hz))
-  for at, night in nights {
-    if at != shown_at { totals.push(total_cells(night, nights[0], setup.tick_hz)) }
+  totals.push(total_cells(shown, unshaped, setup.tick_hz))
+  for at, night in survey.nights {
+    if at != survey.shown_at { totals.push(total_cells(night, unshaped, setup.tick_hz)) }
   }
 
   unicode.format_table(times, [:right, :left, :right, :right, :right])

@@ -35,6 +35,20 @@ pub fn candidates(setup: Setup) -> List<Candidate> {
   })
 }
 
+pub data NoShaper { reason: Text }
+
+pub fn named(tried: [Candidate], name: Str) -> Candidate {
+  claim fails == not any each in tried { each.design.name().equals_no_case_ascii(name) }
+  claim if succeeds {
+    tried.has(result) and result.design.name().equals_no_case_ascii(name)
+  }
+
+  tried.first_where(each => each.design.name().equals_no_case_ascii(name)) else {
+    names = tried.map(each => each.design.name()).join(", ")
+    fail NoShaper { reason: "there's no shaper {name}: choose from {names}" }
+  }
+}
+
 // The image has to be steady by `deadline`. The simulation goes on to `last_tick`, a whole period
 // later, so that ringing can't pass for steady because it happens to end near a zero crossing.
 pub type Slew {

@@ -4,7 +4,7 @@ import ./motion { Command, TooLong }
 import ./plan { MoveTooLong, compare, moves }
 import ./route { legs }
 import ./setup { Setup }
-import ./slew { Candidate, Slew, candidates, stays_within }
+import ./slew { Candidate, Slew, candidates, named, stays_within }
 import ./travel { turn }
 
 // What was asked for doesn't exist.
@@ -16,18 +16,6 @@ pub type Trace {
   azimuth: Command,
   elevation: Command,
   errors: List<F64>,
-}
-
-fn named(tried: [Candidate], name: Str) -> Candidate {
-  claim fails == not any each in tried { each.design.name().equals_no_case_ascii(name) }
-  claim if succeeds {
-    tried.has(result) and result.design.name().equals_no_case_ascii(name)
-  }
-
-  tried.first_where(each => each.design.name().equals_no_case_ascii(name)) else {
-    names = tried.map(each => each.design.name()).join(", ")
-    fail NoTrace { reason: "there's no shaper {name}: choose from {names}" }
-  }
 }
 
 // Simulates move `number` under the shaper with this name, or else under its best one.
