@@ -28,6 +28,7 @@ data NightOptions {
 
 data TraceOptions {
   shaper: Text?,  // use this shaper, such as none or ZVD-2, in place of the best
+  night: Bool,    // give the move as it runs in the night, until the telescope is free
 }
 
 Command is cli.Cli
@@ -64,7 +65,13 @@ fn run(command: Command) -> u8 {
       0
     }
     :trace(file, number, options) => {
-      traced = Trace(read_setup(file), number, options.shaper)
+      telescope = read_setup(file)
+      traced = if options.night {
+        Trace.in_night(telescope, number, options.shaper)
+      } else {
+        Trace(telescope, number, options.shaper)
+      }
+
       io.with_stdout(add => traced.write_csv(add))
       0
     }

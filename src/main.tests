@@ -253,25 +253,27 @@ test "--shaper traces one that lost" with scenarios {
 }
 
 test "a trace of something that isn't there is refused" with scenarios {
+  command = each("trace in.json", "trace --night in.json")
   with_file(telescope([("near", 250.0, 48.0), ("low", 0.0, 5.0)]), () => {
     for number in [0, 3, Int.min_value()] {
-      expect run_command("trace in.json {number}")
+      expect run_command("{command} {number}")
         == refusal("there's no move {number}: the file has 2 pointings")
     }
 
-    expect run_command("trace in.json 2") == refusal("move 2 is past the elevation limits")
-    expect run_command("trace in.json 1 --shaper ZV-2")
+    expect run_command("{command} 2") == refusal("move 2 is past the elevation limits")
+    expect run_command("{command} 1 --shaper ZV-2")
       == refusal("there's no shaper ZV-2: choose from none, ZV-1, ZVD-1, EI-1, ZVDD-1")
   })
 }
 
 test "a trace names the azimuth's limits, or a move that's too long" with scenarios {
+  command = each("trace in.json", "trace --night in.json")
   file = telescope([("behind", 300.0, 45.0), ("far", 100.0, 45.0)])
     .replace("-270", "0")
     .replace(`_s": 20`, `_s": 0.001`)
   with_file(file, () => {
-    expect run_command("trace in.json 1") == refusal("move 1 is past the azimuth limits")
-    expect run_command("trace in.json 2")
+    expect run_command("{command} 1") == refusal("move 1 is past the azimuth limits")
+    expect run_command("{command} 2")
       == refusal("move 2 needs more than 5,000,000 ticks to simulate")
   })
 }
@@ -496,5 +498,51 @@ test "night takes a shaper's name as trace does, and lists that shaper first" wi
     expect run_command("night in.json --shaper none").exit_code == 1
     expect run_command("night in.json --shaper ZV-2")
       == refusal("there's no shaper ZV-2: choose from none, ZV-1, ZVD-1, EI-1, ZVDD-1")
+  })
+}
+
+test "a trace of the night runs from the move's start until the telescope is free" with scenarios {
+  settings = Settings { tick_hz: 10, tolerance: 10.0, error_percent: 0, settle_s: 20 }
+  file = one_night(
+    settings,
+    [(1.0, 0.05, 0.7)],
+    [],
+    [("B", 180.02, 60.0, 0.3), ("A", 180.0, 60.0, 0.3)],
+  )
+    .replace("268435456", "1296000")
+    .replace(`_s2": 1,`, `_s2": 1, "ramp_s": 0,`)
+
+  rows = """
+    tick,azimuth_count,elevation_count,error_arcsec
+    0,648072,216000,71.979096
+    1,648053,216000,64.928833
+    2,648033,216000,52.369318
+    3,648033,216000,39.491946
+    4,648033,216000,24.995376
+    5,648033,216000,14.345054
+    6,648017,216000,5.404806
+    7,648000,216000,0.037966
+    8,648000,216000,0.039648
+    9,648000,216000,0.097857
+    """
+
+  with_file(file, () => {
+    expect run_command("trace in.json 2 --night") == CommandResult { stdout: rows + "\n" }
+  })
+}
+
+test "a trace of the night goes by its best shaper, though plan's is another" with scenarios {
+  with_file(second_exposed_for("1"), () => {
+    expect run_command("plan in.json").stdout.lines()[1].contains("ZVD-1")
+    expect run_command("night in.json").stdout.lines()[5].starts_with("EI-1")
+    expect traced_rows("1 --night") == traced_rows("1 --night --shaper ei-1")
+    expect traced_rows("1 --night") != traced_rows("1 --night --shaper zvd-1")
+  })
+}
+
+test "a trace of the night is refused if even a later move is too long" with scenarios {
+  with_file(second_exposed_for("49990"), () => {
+    expect run_command(each("trace in.json 1 --night", "trace in.json 1 --night --shaper none"))
+      == refusal("move 2 needs more than 5,000,000 ticks to simulate")
   })
 }

@@ -50,6 +50,16 @@ fn at_rest(setup: Setup, stops: [Stop], candidate: Candidate) -> Mount {
   }
 }
 
+// The mount as the move to the stop at this place starts.
+pub fn mount_before(setup: Setup, stops: [Stop], candidate: Candidate, place: Size) -> Mount {
+  var mount = at_rest(setup, stops, candidate)
+  for stop in stops[..place] {
+    if stop is :in_reach(visit) { mount = visit.run(setup, candidate, mount).after }
+  }
+
+  mount
+}
+
 // What came of a pointing, in ticks from the night's start.
 pub type Slot =
   | out_of_reach(AxisName)

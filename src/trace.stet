@@ -1,8 +1,9 @@
 // One move, tick by tick: the command to send, and the error that's simulated.
 import io
 import ./motion { Command, TooLong }
+import ./night { Survey, mount_before, stops }
 import ./plan { MoveTooLong, compare, moves }
-import ./route { legs }
+import ./route { Leg, legs }
 import ./setup { Setup }
 import ./slew { Candidate, Slew, candidates, named, stays_within }
 import ./travel { turn }
@@ -16,6 +17,21 @@ pub type Trace {
   azimuth: Command,
   elevation: Command,
   errors: List<F64>,
+}
+
+fn leg_of(setup: Setup, number: Int) -> Leg {
+  if not 1 <= number <= setup.pointings.size {
+    fail NoTrace {
+      reason: "there's no move {number}: the file has {setup.pointings.size.with_noun("pointing")}",
+    }
+  }
+
+  leg = legs(setup)[number - 1]
+  if leg.blocked_by is some(axis) {
+    fail NoTrace { reason: "move {number} is past the {axis.name} limits" }
+  }
+
+  leg
 }
 
 // Simulates move `number` under the shaper with this name, or else under its best one.
@@ -42,17 +58,7 @@ pub fn Trace.new(setup: Setup, number: Int, shaper_name: Text?) -> Trace {
     if leg.blocked_by is none and Slew(setup, leg, tried) succeeds and is_tried { succeeds }
   }
 
-  if not 1 <= number <= setup.pointings.size {
-    fail NoTrace {
-      reason: "there's no move {number}: the file has {setup.pointings.size.with_noun("pointing")}",
-    }
-  }
-
-  leg = legs(setup)[number - 1]
-  if leg.blocked_by is some(axis) {
-    fail NoTrace { reason: "move {number} is past the {axis.name} limits" }
-  }
-
+  leg = leg_of(setup, number)
   tried = candidates(setup)
   slew = Slew(setup, leg, tried) catch TooLong(_) { fail MoveTooLong { number } }
   candidate = if shaper_name is some(name) {
@@ -61,7 +67,27 @@ pub fn Trace.new(setup: Setup, number: Int, shaper_name: Text?) -> Trace {
     tried[compare(setup, slew, tried).best_at]
   }
 
-  errors = slew.errors(setup, candidate)
+  Trace.of(slew, candidate, slew.errors(setup, candidate))
+}
+
+// Simulates move `number` as it runs in the night, until the telescope is free. It's under the
+// shaper with this name, or else under the night's best one.
+pub fn Trace.in_night(setup: Setup, number: Int, shaper_name: Text?) -> Trace {
+  _ = leg_of(setup, number)
+  tried = candidates(setup)
+  all_stops = stops(setup, tried)
+  candidate = if shaper_name is some(name) {
+    named(tried, name)
+  } else {
+    tried[Survey(setup, none).shown_at]
+  }
+
+  :in_reach(visit) = all_stops[number - 1] else panic("its leg isn't blocked")
+  run = visit.run(setup, candidate, mount_before(setup, all_stops, candidate, number - 1))
+  Trace.of(visit.slew, candidate, run.errors[..=run.free])
+}
+
+fn Trace.of(take slew: Slew, take candidate: Candidate, take errors: List<F64>) -> Trace {
   azimuth = slew.azimuth.command(candidate.azimuth)
   elevation = slew.elevation.command(candidate.elevation)
   Trace { slew, candidate, azimuth, elevation, errors }
