@@ -1,15 +1,20 @@
 // These tests go from a file's text to its plan and traces, and check them against ./model.
 import csv
 import ./model { PlainAxis, PlainBand, PlainMode, PlainTravel, Row }
+import ./night { Night, Survey, mount_before, stops }
 import ./plan { moves }
-import ./samples { Settings, one_star, telescope }
+import ./samples { Settings, example_azimuth, one_night, one_star, telescope }
 import ./setup { Axis, parse }
 import ./slew { Trial }
 
-fn traced_rows(setup: Setup, number: Int, shaper_name: Text?) -> List<Row> {
+fn printed_rows(traced: Trace) -> List<Row> {
   var printed = List<u8>()
-  Trace(setup, number, shaper_name).write_csv(bytes => printed.extend(bytes))
+  traced.write_csv(bytes => printed.extend(bytes))
   csv.decode<Row>(printed.utf8_lossy(), ',')
+}
+
+fn traced_rows(setup: Setup, number: Int, shaper_name: Text?) -> List<Row> {
+  printed_rows(Trace(setup, number, shaper_name))
 }
 
 // The parts of a generated file. The ranges keep a simulation to some hundreds of ticks.
@@ -185,7 +190,7 @@ test "any telescope's plan and traces agree with a plain model" (sketch: Sketch)
   }
 }
 
-// The rest are moves that ring much more at one frequency in the band than at those around it.
+// The next are moves that ring much more at one frequency in the band than at those around it.
 
 fn plain_axis(axis: Axis, counts: List<Int>) -> PlainAxis {
   PlainAxis {
@@ -262,4 +267,166 @@ test "it's ready once that ringing has died away" {
   best = best_trial(in_time_with_rounding(0.001, 240))
   expect best.design.name() == "ZV-1"
   expect best.ready is some(tick) and 27_937 <= tick <= 28_102
+}
+
+// The rest are nights, whose plain model is one long command.
+
+// The counts that each axis is sent, from the night's start.
+data Sent { azimuth: List<Int> = [], elevation: List<Int> = [] }
+
+// Adds this many ticks of a move, which stays on its last counts once its rows run out.
+fn Sent.add(edit self, rows: [Row], ticks: Int) {
+  for tick in 0..ticks {
+    row = rows[min(tick, rows.size - 1)]
+    @azimuth.push(row.azimuth_count)
+    @elevation.push(row.elevation_count)
+  }
+}
+
+// How far the worst mix takes the image from the last counts.
+fn Sent.worst(self, setup: Setup, tick: Int) -> F64 {
+  band = PlainBand { low: 1.0 - setup.frequency_error, high: 1.0 + setup.frequency_error }
+  across = plain_axis(setup.azimuth, @azimuth).error(band, tick)
+  across.hypot(plain_axis(setup.elevation, @elevation).error(band, tick))
+}
+
+fn Sent.expect_error(self, setup: Setup, tick: Int, shown: F64) {
+  worst = @worst(setup, tick)
+  if setup.frequency_error == 0.0 { expect shown.is_near(worst, 1e-5) }
+  expect worst <= shown + 0.02 * max(shown, setup.tolerance_arcsec)
+  expect shown <= 1.001 * worst + 1e-5
+}
+
+// Tries every tick up to the deadline.
+fn plain_opening(errors: [F64], tolerance: F64, slew: Slew, exposure: Int) -> Int? {
+  for open in 0..=slew.deadline {
+    watched = errors[open..=max(slew.last_tick, open + exposure)]
+    if watched.all(error => error <= tolerance) { return open }
+  }
+
+  none
+}
+
+// Works out one shaper's times from `plan`'s moves, and checks the errors that decide them.
+fn expect_night(setup: Setup, night: Night, shaper_at: Int) {
+  (tried, tolerance) = (candidates(setup), setup.tolerance_arcsec)
+  (candidate, all_stops) = (tried[shaper_at], stops(setup, tried))
+  var sent = Sent {}
+  for at, leg in legs(setup) {
+    if leg.blocked_by is some(axis) {
+      expect night.slots[at] == :out_of_reach(axis)
+      continue
+    }
+
+    :in_reach(visit) = all_stops[at] else panic("its leg isn't blocked")
+    errors = visit.run(setup, candidate, mount_before(setup, all_stops, candidate, at)).errors
+    (slew, exposure) = (Slew(setup, leg, tried), setup.pointings[at].exposure_ticks)
+    (start, command_end) = (sent.azimuth.size, slew.command_end(candidate))
+    var free = max(slew.deadline, command_end + 1), decisive = Set.of([0, command_end])
+    if plain_opening(errors, tolerance, slew, exposure) is some(open) {
+      expect night.slots[at] == :exposed(start, start + open, start + open + exposure)
+      free = max(open + exposure, command_end + 1)
+      decisive.extend([max(open - 1, 0), open, open + exposure])
+    } else {
+      expect night.slots[at] == :missed(start)
+      decisive.add(errors.find_last_where(error => error > tolerance) else panic("it strayed"))
+    }
+
+    alone = traced_rows(setup, at + 1, candidate.design.name())
+    var if_last = copy sent
+    if_last.add(alone, errors.size)
+    for tick in decisive { if_last.expect_error(setup, start + tick, errors[tick]) }
+
+    rows = printed_rows(Trace.in_night(setup, at + 1, candidate.design.name()))
+    expect rows.size == free + 1
+    for tick, row in rows {
+      expect row.tick == tick and row.error_arcsec.is_near(errors[tick], 1e-6)
+      expect row.azimuth_count == if_last.azimuth[start + tick]
+      expect row.elevation_count == if_last.elevation[start + tick]
+    }
+
+    sent.add(alone, free)
+  }
+
+  expect night.end == sent.azimuth.size
+}
+
+type Exposures = [Small; 4]
+
+test "any telescope's night agrees with a plain model" (
+  sketch: Sketch,
+  exposures: Exposures,
+  shaper: Small,
+) {
+  set_time_limit(120s)
+
+  // It ends by looking at its first pointing again.
+  var setup = parse(sketch.json())
+  setup.pointings.push(setup.pointings[0])
+  for at, edit pointing in setup.pointings {
+    pointing.exposure_ticks = exposures[at] * exposures[at] / 2
+  }
+
+  survey = Survey(setup, none)
+  best = survey.nights[survey.shown_at]
+  for at, night in survey.nights {
+    expect (best.misses(), best.end, survey.shown_at) <= (night.misses(), night.end, at)
+  }
+
+  for at in Set.of([survey.shown_at, shaper % survey.nights.size]) {
+    expect_night(setup, survey.nights[at], at)
+  }
+}
+
+// Nods the azimuth by a hundredth of a degree, between exposures of a second.
+fn nodding(settings: Settings, modes: List<(F64, F64, F64)>, nods: Int) -> Setup {
+  pointings =
+    List.filled_by(nods, at => ("nod", if at % 2 == 0 { 180.01 } else { 180.0 }, 60.0, 1.0))
+  parse(one_night(settings, modes, [], pointings))
+}
+
+test "the example's nods are steady in the night, though they aren't on plan's times" {
+  set_time_limit(120s)
+  setup = nodding(Settings { tick_hz: 100, tolerance: 0.1, error_percent: 5 }, example_azimuth, 4)
+  survey = Survey(setup, none)
+  var as_planned = Sent {}, as_run = Sent {}, planned_worst = 0.0
+  for at, move in moves(setup) {
+    :planned(comparison) = move.outcome else panic("it's in reach")
+    ready = comparison.best.ready else panic("plan has it ready")
+    as_planned.add(traced_rows(setup, at + 1, none), ready + 100)
+    for tick in as_planned.azimuth.size - 100..as_planned.azimuth.size {
+      planned_worst = max(planned_worst, as_planned.worst(setup, tick))
+    }
+
+    :exposed(start, open, close) =
+      survey.nights[survey.shown_at].slots[at] else panic("it's missed")
+    rows = printed_rows(Trace.in_night(setup, at + 1, none))
+    var if_last = copy as_run
+    if_last.add(rows, rows.size)
+    for tick in open..=close { expect if_last.worst(setup, tick) <= 0.102 }
+    as_run.add(rows, close - start)
+  }
+
+  expect planned_worst > 0.102
+}
+
+// Nods in step with a mode build it up, in a part of the band that narrows as the night goes on.
+// It's soon far narrower than the frequencies of one move could find.
+test "the band is covered after many moves in step with a lightly damped mode" {
+  set_time_limit(120s)
+  settings = Settings { tick_hz: 20, tolerance: 0.01, settle_s: 0 }
+  setup = nodding(settings, [(each(4.1, 6.7), 0.001, 1.0)], 100)
+  tried = candidates(setup)
+  night = Night(setup, stops(setup, tried), tried[0])
+  expect night.misses() == 100
+
+  var sent = Sent {}
+  for number in 1..=100 {
+    sent.add(traced_rows(setup, number, "none"), night.end / 100)
+  }
+
+  rows = printed_rows(Trace.in_night(setup, 100, "none"))
+  for tick, row in rows[..rows.size - 1] {
+    sent.expect_error(setup, 99 * night.end / 100 + tick, row.error_arcsec)
+  }
 }
