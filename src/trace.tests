@@ -430,3 +430,16 @@ test "the band is covered after many moves in step with a lightly damped mode" {
     sent.expect_error(setup, 99 * night.end / 100 + tick, row.error_arcsec)
   }
 }
+
+// So its frequencies can't be chosen by the other axis's moves, or by the last move alone.
+test "the band is covered for an axis that moved alone, and is now left ringing" {
+  (azimuth, elevation) = each((181.0, 60.0), (180.0, 61.0))
+  modes: List<(F64, F64, F64)> = [(3.1, 0.005, 1.0)]
+  star = ("star", azimuth, elevation, 0.0)
+  setup = parse(one_night(Settings { tick_hz: 20, tolerance: 0.01, settle_s: 5 }, modes, modes, [
+    star,
+    star,
+  ]))
+  tried = candidates(setup)
+  expect_night(setup, Night(setup, stops(setup, tried), tried[0]), 0)
+}
