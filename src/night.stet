@@ -2,7 +2,7 @@
 import parallel
 import ./motion { TooLong }
 import ./plan { MoveTooLong }
-import ./route { AxisName, legs }
+import ./route { AxisName, Leg, is_allowed, legs }
 import ./setup { Setup }
 import ./shaper { Design }
 import ./slew { Candidate, Slew, candidates, named, offsets }
@@ -12,20 +12,46 @@ import ./visit { Mount, Visit }
 // What a pointing calls for, whichever shaper is used.
 pub type Stop = out_of_reach(AxisName) | in_reach(Visit)
 
+fn stop_of(setup: Setup, leg: Leg, exposure: Size, tried: [Candidate]) -> Stop {
+  require is_allowed(setup, leg.from), is_allowed(setup, leg.to)
+
+  claim if leg.blocked_by is some(axis) {
+    succeeds and result is :out_of_reach(blocked) and blocked == axis
+  } else if Slew(setup, leg, tried) returns slew and slew.deadline + exposure <= 5_000_000 {
+    succeeds and result is :in_reach(visit) and visit.slew == slew and visit.exposure == exposure
+  } else {
+    fails
+  }
+
+  if leg.blocked_by is some(axis) { return :out_of_reach(axis) }
+  :in_reach(Visit(Slew(setup, leg, tried), exposure))
+}
+
 // Returns a stop for each pointing.
 pub fn stops(setup: Setup, tried: [Candidate]) -> List<Stop> {
+  claim if succeeds {
+    result.size == setup.pointings.size and every at, stop in result {
+      stop == stop_of(setup, legs(setup)[at], setup.pointings[at].exposure_ticks, tried)
+    }
+  }
+
+  claim if fails MoveTooLong { number } {
+    1 <= number <= setup.pointings.size
+      and stop_of(
+        setup,
+        legs(setup)[number - 1],
+        setup.pointings[number - 1].exposure_ticks,
+        tried,
+      ) fails TooLong {}
+  }
+
   var found = List<Stop>()
   for at, leg in legs(setup) {
-    if leg.blocked_by is some(axis) {
-      found.push(:out_of_reach(axis))
-      continue
-    }
-
-    visit = Visit(Slew(setup, leg, tried), setup.pointings[at].exposure_ticks) catch TooLong(_) {
+    stop = stop_of(setup, leg, setup.pointings[at].exposure_ticks, tried) catch TooLong(_) {
       fail MoveTooLong { number: at + 1 }
     }
 
-    found.push(:in_reach(visit))
+    found.push(stop)
   }
 
   found
@@ -50,10 +76,26 @@ fn at_rest(setup: Setup, stops: [Stop], candidate: Candidate) -> Mount {
   }
 }
 
+// The mount that the first `done` stops leave, each taking up the ringing of the one before.
+pub spec fn mount_after(setup: Setup, stops: [Stop], candidate: Candidate, done: Int) -> Mount {
+  if not 1 <= done <= stops.size { return at_rest(setup, stops, candidate) }
+
+  before = mount_after(setup, stops, candidate, done - 1)
+  if stops[done - 1] is :in_reach(visit) {
+    visit.run(setup, candidate, before).after
+  } else {
+    before
+  }
+}
+
 // The mount as the move to the stop at this place starts.
 pub fn mount_before(setup: Setup, stops: [Stop], candidate: Candidate, place: Size) -> Mount {
+  claim identical(result, mount_after(setup, stops, candidate, place))
+
   var mount = at_rest(setup, stops, candidate)
-  for stop in stops[..place] {
+  for at, stop in stops[..place] {
+    invariant identical(mount, mount_after(setup, stops, candidate, at))
+
     if stop is :in_reach(visit) { mount = visit.run(setup, candidate, mount).after }
   }
 
@@ -69,9 +111,50 @@ pub type Slot =
 // One shaper's night, which has a slot for each pointing, and ends when the telescope is last free.
 pub data Night { design: Design, slots: List<Slot>, end: Int }
 
+// The tick at which the telescope is free of the first `done` stops.
+pub spec fn free_after(setup: Setup, stops: [Stop], candidate: Candidate, done: Int) -> Int {
+  if not 1 <= done <= stops.size { return 0 }
+
+  start = free_after(setup, stops, candidate, done - 1)
+  :in_reach(visit) = stops[done - 1] else return start
+  start + visit.run(setup, candidate, mount_after(setup, stops, candidate, done - 1)).free
+}
+
+// Whether this is what comes of the stop at this place, if it starts once the telescope is free.
+pub spec fn Slot.is_of(
+  self,
+  setup: Setup,
+  stops: [Stop],
+  candidate: Candidate,
+  place: Int,
+) -> Bool {
+  now = free_after(setup, stops, candidate, place)
+  stop = stops.get(place) else return false
+  match stop {
+    :out_of_reach(axis) => self is :out_of_reach(blocked) and blocked == axis
+    :in_reach(visit) => {
+      match visit.run(setup, candidate, mount_after(setup, stops, candidate, place)).open {
+        some(tick) => self is :exposed(start, open, close)
+          and start == now
+          and open == now + tick
+          and close == open + visit.exposure
+        none => self is :missed(start) and start == now
+      }
+    }
+  }
+}
+
 pub fn Night.new(setup: Setup, stops: [Stop], candidate: Candidate) -> Night {
+  claim result.design == candidate.design and result.slots.size == stops.size
+  claim every at, slot in result.slots { slot.is_of(setup, stops, candidate, at) }
+  claim result.end == free_after(setup, stops, candidate, stops.size)
+
   var mount = at_rest(setup, stops, candidate), slots = List<Slot>(), now = 0
-  for stop in stops {
+  for at, stop in stops {
+    invariant identical(mount, mount_after(setup, stops, candidate, at))
+    invariant now == free_after(setup, stops, candidate, at) and slots.size == at
+    invariant every done, slot in slots { slot.is_of(setup, stops, candidate, done) }
+
     match stop {
       :out_of_reach(axis) => slots.push(:out_of_reach(axis))
       :in_reach(visit) => {
@@ -105,6 +188,32 @@ pub data Survey { nights: List<Night>, shown_at: Size }
 
 // Shows the shaper with this name, or else the best one.
 pub fn Survey.new(setup: Setup, shaper_name: Text?) -> Survey {
+  spec shapers = candidates(setup)
+  claim fails
+    == (stops(setup, shapers) fails _
+      or (shaper_name is some(name) and named(shapers, name) fails _))
+  claim if succeeds {
+    result.shown_at < result.nights.size
+      and result.nights.size == shapers.size
+      and every at, night in result.nights {
+        night == Night(setup, stops(setup, shapers), shapers[at])
+      }
+  }
+
+  claim if succeeds and shaper_name is some(name) {
+    shapers[result.shown_at] == named(shapers, name)
+  }
+
+  // No shaper misses fewer than the best, or as few and ends sooner. Of equals, it's the first.
+  claim if succeeds and shaper_name is none {
+    best = result.nights[result.shown_at]
+    every at, night in result.nights {
+      best.misses() <= night.misses()
+        and (best.misses() < night.misses() or best.end <= night.end)
+        and (best.misses() < night.misses() or best.end < night.end or result.shown_at <= at)
+    }
+  }
+
   tried = candidates(setup)
   all_stops = stops(setup, tried)
 

@@ -1,7 +1,7 @@
 // One move, tick by tick: the command to send, and the error that's simulated.
 import io
 import ./motion { Command, TooLong }
-import ./night { Survey, mount_before, stops }
+import ./night { Survey, mount_after, mount_before, stops }
 import ./plan { MoveTooLong, compare, moves }
 import ./route { Leg, legs }
 import ./setup { Setup }
@@ -73,6 +73,40 @@ pub fn Trace.new(setup: Setup, number: Int, shaper_name: Text?) -> Trace {
 // Simulates move `number` as it runs in the night, until the telescope is free. It's under the
 // shaper with this name, or else under the night's best one.
 pub fn Trace.in_night(setup: Setup, number: Int, shaper_name: Text?) -> Trace {
+  claim if succeeds { 1 <= number <= setup.pointings.size }
+  claim if succeeds {
+    (leg, tried) = (legs(setup)[number - 1], candidates(setup))
+    leg.blocked_by is none
+      and result.slew == Slew(setup, leg, tried)
+      and result.azimuth == result.slew.azimuth.command(result.candidate.azimuth)
+      and result.elevation == result.slew.elevation.command(result.candidate.elevation)
+      and match shaper_name {
+        some(name) => result.candidate == named(tried, name)
+        none => result.candidate == tried[Survey(setup, none).shown_at]
+      }
+  }
+
+  claim if succeeds {
+    all_stops = stops(setup, candidates(setup))
+    mount = mount_after(setup, all_stops, result.candidate, number - 1)
+    all_stops[number - 1] is :in_reach(visit) and {
+      run = visit.run(setup, result.candidate, mount)
+      result.errors.size == run.free + 1 and identical(result.errors[..], run.errors[..=run.free])
+    }
+  }
+
+  claim if succeeds {
+    result.azimuth.drive == setup.azimuth.drive and result.elevation.drive == setup.elevation.drive
+  }
+
+  // Any move in reach is traced, under any shaper that was tried, unless the night is refused.
+  claim if 1 <= number <= setup.pointings.size {
+    tried = candidates(setup)
+    is_tried = shaper_name is not some(name) or named(tried, name) succeeds
+    succeeds
+      == (legs(setup)[number - 1].blocked_by is none and stops(setup, tried) succeeds and is_tried)
+  }
+
   _ = leg_of(setup, number)
   tried = candidates(setup)
   all_stops = stops(setup, tried)
@@ -138,6 +172,28 @@ pub proof fn keeps_to_plan(setup: Setup, number: Int, tick: Size) {
         or traced.counts_at(tick) == traced.counts_at(last_tick))
       and if comparison.best.ready is some(ready) {
         ready <= last_tick and stays_within(traced.errors, setup.tolerance_arcsec, ready)
+      }
+  }
+}
+
+// No trace of the night winds a cable past the file's limits.
+pub proof fn night_keeps_to_cables(setup: Setup, number: Int, shaper_name: Text?, tick: Size) {
+  claim if Trace.in_night(setup, number, shaper_name) returns traced
+      and traced.counts_at(tick) returns (azimuth, elevation) {
+    setup.azimuth.drive.travel.allows_count(azimuth)
+      and setup.elevation.drive.travel.allows_count(elevation)
+  }
+}
+
+// While the night has an exposure open, its trace is within tolerance.
+pub proof fn keeps_to_night(setup: Setup, number: Int, shaper_name: Text?, tick: Int) {
+  claim if Survey(setup, shaper_name) returns survey
+      and Trace.in_night(setup, number, shaper_name) returns traced {
+    shown = survey.nights[survey.shown_at]
+    shown.design == traced.candidate.design
+      and if shown.slots[number - 1] is :exposed(start, open, close) and open <= tick <= close {
+        0 <= tick - start < traced.errors.size
+          and traced.errors[tick - start] <= setup.tolerance_arcsec
       }
   }
 }

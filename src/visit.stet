@@ -9,6 +9,9 @@ import ./structure { Ringing }
 pub type Visit { pub readonly slew: Slew, pub readonly exposure: Size }
 
 pub fn Visit.new(take slew: Slew, exposure: Size) -> Visit {
+  claim fails == (old slew.deadline + exposure > 5_000_000)
+  claim if succeeds { result.slew == old slew and result.exposure == exposure }
+
   if slew.deadline + exposure > max_ticks { fail TooLong {} }
   Visit { slew, exposure }
 }
@@ -17,8 +20,24 @@ pub fn Visit.new(take slew: Slew, exposure: Size) -> Visit {
 // after the deadline.
 pub fn Visit.horizon(self) -> Size { max(@slew.last_tick, @slew.deadline + max(@exposure, 1)) }
 
+// Whether the image stays within tolerance from `open`, both to `plan`'s last tick and to the
+// close.
+pub spec fn Visit.may_open(self, errors: [F64], tolerance: F64, open: Int) -> Bool {
+  every tick in open..=max(@slew.last_tick, open + @exposure) {
+    0 <= tick < errors.size and errors[tick] <= tolerance
+  }
+}
+
 // The tick at which the exposure opens, or none if it's missed.
 fn Visit.opening(self, errors: [F64], tolerance: F64) -> Size? {
+  claim if result is some(open) {
+    open <= @slew.deadline and @may_open(errors, tolerance, open)
+  }
+
+  claim every tick in 0..=@slew.deadline {
+    if @may_open(errors, tolerance, tick) { result is some(open) and open <= tick }
+  }
+
   open = steady_from(errors[..=@slew.last_tick], tolerance)
   if open > @slew.deadline { return none }
 
@@ -34,6 +53,22 @@ pub data Mount { azimuth: Ringing, elevation: Ringing }
 pub data Run { errors: List<F64>, open: Size?, free: Size, after: Mount }
 
 pub fn Visit.run(self, setup: Setup, candidate: Candidate, take mount: Mount) -> Run {
+  // It opens at the first tick that it may, and is missed only if there's none by the deadline.
+  claim if result.open is some(open) {
+    open <= @slew.deadline and @may_open(result.errors, setup.tolerance_arcsec, open)
+  }
+
+  claim every tick in 0..=@slew.deadline {
+    if @may_open(result.errors, setup.tolerance_arcsec, tick) {
+      result.open is some(open) and open <= tick
+    }
+  }
+
+  claim result.free == max(
+    @slew.command_end(candidate) + 1,
+    if result.open is some(open) { open + @exposure } else { @slew.deadline },
+  )
+
   (command_end, horizon) = (@slew.command_end(candidate), @horizon())
   errors = image_errors(
     setup,
