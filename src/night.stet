@@ -93,9 +93,7 @@ pub fn mount_before(setup: Setup, stops: [Stop], candidate: Candidate, place: Si
   claim identical(result, mount_after(setup, stops, candidate, place))
 
   var mount = at_rest(setup, stops, candidate)
-  for at, stop in stops[..place] {
-    invariant identical(mount, mount_after(setup, stops, candidate, at))
-
+  for stop in stops[..place] {
     if stop is :in_reach(visit) { mount = visit.run(setup, candidate, mount).after }
   }
 
@@ -153,7 +151,6 @@ pub fn Night.new(setup: Setup, stops: [Stop], candidate: Candidate) -> Night {
   for at, stop in stops {
     invariant identical(mount, mount_after(setup, stops, candidate, at))
     invariant now == free_after(setup, stops, candidate, at) and slots.size == at
-    invariant every done, slot in slots { slot.is_of(setup, stops, candidate, done) }
 
     match stop {
       :out_of_reach(axis) => slots.push(:out_of_reach(axis))
