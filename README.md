@@ -2,7 +2,8 @@
 
 Plans telescope moves whose timing cancels the structure's own ringing. For each pointing it builds
 a smooth move, simulates it under several input shapers with the frequencies slightly wrong, and
-reports the shaper that lets you expose soonest.
+reports the shaper that lets you expose soonest. It can also run the whole night under one shaper,
+and say which to load.
 
 ## Running it
 
@@ -26,6 +27,43 @@ the most forgiving, and `-2` means that it cancels each axis's two strongest mod
 
 The exit code is 1 if `plan` finds a move that's out of reach or never ready, and 2 for bad input.
 
+## A whole night
+
+`plan` starts every move at rest, and picks a shaper for each. `night` runs the pointings and their
+exposures in turn under one shaper, with each move's ringing carried into the next.
+
+    $ tmp/main night examples/night.json
+    move  pointing       start s   open s  close s
+       1  Altair           0.000   14.897   44.897
+       2  Altair dither   44.897   45.806   75.806
+       3  Rasalhague      75.806  101.748  161.748
+       4  Vega           161.748  325.546  335.546
+       5  Deneb          335.546  364.294  384.294
+
+    shaper  missed  night s  saved s
+    EI-1         0  384.294   89.828
+    none         0  474.122    0.000
+    ZV-1         0  426.827   47.295
+    ZVD-1        0  385.173   88.949
+    ZVDD-1       0  385.243   88.879
+    ZV-2         0  422.949   51.173
+    ZVD-2        0  384.909   89.213
+    EI-2         0  384.881   89.241
+    ZVDD-2       0  386.250   87.872
+
+Times run from the night's start. The first table is the best shaper's, which misses the fewest
+exposures and then ends soonest. It heads the second table, where the time saved is against `none`,
+or a dash if either missed anything.
+
+An exposure opens once the image would stay within tolerance, both to its close and to the end of
+`plan`'s simulation. If that's not by `plan`'s deadline, it's missed. The next move starts at the
+close, or at the deadline after a miss, and at least a tick after the command ends.
+
+    tmp/main night examples/night.json --shaper ZVD-2  # that shaper's times, in place of the best's
+    tmp/main trace examples/night.json 2 --night       # move 2 as it runs in the night, until it's free
+
+The exit code is 1 if the first table has a miss or a pointing that's out of reach.
+
 ## The file
 
 It's JSON, as in [examples/night.json](examples/night.json). Fields with no default are required.
@@ -47,7 +85,8 @@ It's JSON, as in [examples/night.json](examples/night.json). Fields with no defa
 | `frequency_hz`, `damping_ratio` | the natural frequency, and damping (2% is 0.02). With a frequency error, the damping must be at least 0.001 | |
 | `coupling` | how much of the mode's deflection shows in the image | 1 |
 
-One move's simulation can have up to 5,000,000 ticks, which is 83 minutes at 1 kHz.
+One move's simulation can have up to 5,000,000 ticks, which is 83 minutes at 1 kHz. For `night` and
+`trace --night`, its deadline and its exposure together have that limit too. A night has no limit.
 
 ## How far to trust a ready time
 
@@ -62,8 +101,13 @@ others. For every such mix:
 `plan`, `--all`, "arcsec left" and `trace` all go by the same errors. Each is one that some mix
 really gives, and the worst mix adds at most 2% of it, or of the tolerance if that's larger.
 
-**This is tested, and not proved.** Each mode is simulated at as many frequencies as its command
-calls for, which is some hundreds on the example. src/band.stet works that number out, by an
+The same goes for a night, in which each mode keeps one frequency throughout. Counting every earlier
+move, an open exposure is at most 2% over the tolerance, and none opens later than the worst mix
+needs. One is missed only if no opening suits every mix. `night` and `trace --night` go by the same
+errors, which can differ from `plan`'s within the 2%, even on the first move.
+
+**This is tested, and not proved.** Each mode is simulated at as many frequencies as its commands
+call for, which is some hundreds on the example. src/band.stet works that number out, by an
 argument that the prover hasn't checked, and that leaves out the rounding of floats.
 
 "Ready" says nothing of the time between ticks, or after the simulation ends. These were measured
@@ -74,15 +118,21 @@ once, by a separate simulation:
 - Two close modes can cancel each other at first, and add up later. Give the example's azimuth modes
   at 2.1 and 2.12 Hz, with 0.2% damping and couplings of 0.5 and -0.5. At 200 Hz, with no frequency
   error and a wait of 5 s, a 0.007° move is called ready at 0.79 s, and later rings at 1.5 times the
-  tolerance. With the default wait of 30 s, another shaper is chosen.
+  tolerance. With the default wait of 30 s, another shaper is chosen. `night` sees this,
+  since it watches each exposure to its close.
 
 ## How long planning takes
 
-A night of 300 pointings on the example telescope takes about 50 s on four 2.1 GHz cores with
+`plan` on 300 pointings of the example telescope takes about 50 s on four 2.1 GHz cores with
 AVX-512, which is 3 minutes of CPU. Expect twice that with only AVX2. Less damping or a wider band
 takes longer: with 0.1% damping and ±10%, the example's five moves take 5 s in place of 1 s.
 
-slow/band.sh runs that night. `stet test --thorough --scripts` doesn't, and takes under a minute.
+`night` on 200 pointings with 60 s exposures, which is six hours of observing, takes about 70 s there,
+or 3½ minutes of CPU, in about 60 MB. `trace --night` runs it all first, unless you name a shaper.
+Light damping costs `night` more than `plan`, since more of the earlier moves are still ringing: with
+0.1% and ±10%, the example takes 22 s in place of 1 s, and each move of a longer night costs more.
+
+slow/band.sh runs both lists. `stet test --thorough --scripts` doesn't, and takes about a minute.
 Without `--thorough`, the scripts get an unoptimized build, and take several minutes.
 
 ## What's proved
@@ -114,6 +164,17 @@ be printed. They say nothing of a run that crashes.
 - A move is refused as too long only if an axis's curve, or the whole simulation, comes to about
   5,000,000 ticks or more, or if the slowest mode's period is refused. Working that out is only
   tested.
+- A night has `plan`'s routes, commands and deadlines, so its counts are within the cable limits too.
+- A night is refused if `plan` would refuse a move, if a move's deadline and exposure come to over
+  5,000,000 ticks, or if the shaper's name isn't known, and for nothing else.
+- An exposure opens at the first tick from which the simulated error stays within tolerance, both to
+  `plan`'s last tick and to the close. It's missed only if there's no such tick by the deadline.
+- Each move of a night starts when the last one left the telescope free, by the rule above, and is
+  simulated from the ringing that it handed on. That this is the right ringing is only tested.
+- Every shaper's night is run. None misses fewer than the best, or as few and ends sooner, and a tie
+  goes to the one that's tried first.
+- `trace --night` has the night's shaper and errors, up to the tick when the telescope is free. While
+  the exposure is open, those errors are within tolerance.
 
 ## What's only tested
 
@@ -121,12 +182,14 @@ be printed. They say nothing of a run that crashes.
   and on generated telescopes whose axes differ, with a plain model of the whole plan.
 - Both promises about the band. The errors are compared with a plain sweep of it, on those telescopes
   and on generated sudden jumps, with bands up to ±99.9% and modes that cancel each other.
+- A night's errors, and the promises about its band. They're compared with a plain sweep of the whole
+  night as one long command, on generated telescopes and on 100 nods of a lightly damped mode.
 - The period of the slowest mode, which is how far the simulation runs past the deadline.
 - That the shapers cancel ringing, and which modes they choose.
 - That a long move reaches the speed and acceleration limits, and that a command ends when its last
   copy does, and no later.
 - Which way half a turn goes, and which shaper is shown if none is ready.
-- Reading the file, printing the results, and the exit code.
+- Reading the file, printing the results, the time saved, and the exit code.
 - That `plan` and `trace` stay quick when many modes give a shaper thousands of copies, and that a
   tick costs no more once the ringing has died away.
 

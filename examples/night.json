@@ -30,10 +30,10 @@
     ]
   },
   "pointings": [
-    {"name": "Altair", "azimuth_deg": 204.6, "elevation_deg": 58.1},
-    {"name": "Altair dither", "azimuth_deg": 204.61, "elevation_deg": 58.1},
-    {"name": "Rasalhague", "azimuth_deg": 251.3, "elevation_deg": 39.7},
-    {"name": "Vega", "azimuth_deg": 288.9, "elevation_deg": 61.4},
-    {"name": "Deneb", "azimuth_deg": 341.2, "elevation_deg": 78.0}
+    {"name": "Altair", "azimuth_deg": 204.6, "elevation_deg": 58.1, "exposure_s": 30},
+    {"name": "Altair dither", "azimuth_deg": 204.61, "elevation_deg": 58.1, "exposure_s": 30},
+    {"name": "Rasalhague", "azimuth_deg": 251.3, "elevation_deg": 39.7, "exposure_s": 60},
+    {"name": "Vega", "azimuth_deg": 288.9, "elevation_deg": 61.4, "exposure_s": 10},
+    {"name": "Deneb", "azimuth_deg": 341.2, "elevation_deg": 78.0, "exposure_s": 20}
   ]
 }

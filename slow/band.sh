@@ -19,6 +19,12 @@ top=$(dirname "$0")/..
 within 600 plan night.json
 [ "$(wc -l < out)" -eq 301 ] || fail "expected a heading and 300 moves"
 
+# The first 200 of them, with exposures of a minute.
+sed -e '/"star"/s/}/, "exposure_s": 60}/' night.json |
+  awk '/"star"/ && ++count == 200 { sub(/,$/, "]}"); print; exit } { print }' > exposures.json
+within 700 night exposures.json
+[ "$(wc -l < out)" -eq 212 ] || fail "expected 200 moves and 9 shapers"
+
 many_modes 288.9 61.4 "$ten_modes" 5 > long.json
 within 30 trace long.json 1 --shaper ZVDD-10
 expect_long_trace

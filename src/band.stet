@@ -17,7 +17,7 @@ const steps_per_degree = 9
 // The share of the tolerance that an axis's modes have as slack, between them.
 pub const slack_share = 0.2
 
-// How long a simulation is, and the sum of the sizes of its command's changes of speed.
+// How long a simulation is, and the sum of the sizes of its commands' changes of speed.
 pub data Shaking { tick_hz: Int, ticks: Size, total_kick: F64 }
 
 // What the mode's frequency is multiplied by, from one edge of the band to the other.

@@ -55,6 +55,11 @@ ready_tick=$(awk 'NR == 2 { printf "%.0f", $8 * 1000 }' plan)
       if (wrong) { print "the trace is wrong: " wrong; exit 1 }
   }'
 
+# A night of one move with no exposure opens when the plan is ready.
+"$PROGRAM" night largest.json --shaper "$best" > night
+[ "$(awk 'NR == 2 { printf "%.0f", $4 * 1000 }' night)" = "$ready_tick" ] ||
+  fail "expected the night to open at tick $ready_tick, but got: $(cat night)"
+
 code=0
 telescope 2.9 | "$PROGRAM" plan - 2> err || code=$?
 [ "$code" = 2 ] && grep -qF 'move 1 needs more than 5,000,000 ticks' err ||
