@@ -1,12 +1,5 @@
 # Notes
 
-## Open questions
-- An exposure can be missed though no single mix of frequencies misses it: one mix needs it to open
-  late, and another needs it to close early, before two close modes add up. No opening is then safe
-  for the whole band, so rule 9 wins and it's missed. Is that what "some really miss it" means?
-- Nights that tie go to the simplest shaper, even if every exposure is missed, and then that's
-  `none`. Should the one that's left ringing least be shown there, as in `plan`?
-
 ## Rules that must always hold
 1. The cables are never wound past their limit, at any tick, even when the other way is shorter.
 2. A move takes the shortest way that the cables allow, and is refused only if there's none.
@@ -22,8 +15,8 @@
 8. No shaper that was tried is ready sooner than the one that's reported.
 9. While an exposure is open, no frequencies in the band take the image more than 2% over the
    tolerance, counting every earlier move of the night.
-10. No exposure opens later than the worst frequencies need, and one is missed only if some really
-    miss it.
+10. No exposure opens later than the worst frequencies need. One is missed if no one opening suits
+    every mix of frequencies in the band, even if each mix has an opening of its own, and only then.
 11. No shaper that was tried has a better night than the best one.
 
 ## Other rules
@@ -66,7 +59,8 @@
   after the command ends, even one that moves nothing. The next move starts then, and the night ends
   when it's last free.
 - A pointing that's out of reach takes no time, and isn't counted as missed.
-- The best shaper misses fewest, and then ends on the soonest tick. Ties go as in `plan`.
+- The best shaper misses fewest, and then ends on the soonest tick. Nights that tie go to the simplest
+  shaper, even if every exposure is missed: the one for fewer modes, and then the quicker kind.
 - The time saved is the difference of the two printed ends, or a dash if either shaper missed any.
 - `night` and `trace --night` go by the same errors. They cover the band for the whole night, so
   within the 2%, even the first move's can differ from `plan`'s, or change as pointings are added.
