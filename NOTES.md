@@ -18,6 +18,9 @@
 10. No exposure opens later than the worst frequencies need. One is missed if no one opening suits
     every mix of frequencies in the band, even if each mix has an opening of its own, and only then.
 11. No shaper that was tried has a better night than the best one.
+12. The shapers that `shapers` lists are exactly those that `plan`, `night` and `trace` run.
+13. No weight is a whole step or more from what it is without `weight_steps`.
+14. `weight_steps` changes no answer for a file that doesn't have it.
 
 ## Other rules
 - When both ways are exactly half a turn, the azimuth goes toward the middle of its travel, and
@@ -48,6 +51,17 @@
   takes at least one tick. Times are shown rounded up to a millisecond.
 - A field that the program doesn't know is refused, so that a misspelling can't pass for a default.
 - A move has at most 5,000,000 ticks. If any has more, `plan` names it and prints no table.
+
+## Other rules of `weight_steps`
+- It's a whole number from 1 to 1,000,000, written as `tick_hz` is. So `64.0` is refused, as is `null`.
+- The weights that are rounded are the six-decimal ones that `shapers` prints without it.
+- They're as near as can be while still adding up to one move (rule 4), so one may miss its own
+  nearest step. Each is rounded down, and the steps left over go to those that lost the most. Of
+  copies that lost the same, the earlier comes first.
+- A copy of 0 steps is dropped, and no command end or deadline waits for it. The others keep their
+  delays, so if the first copy is dropped, the axis stands still until the next begins.
+- Shapers that come out alike are all still listed and tried, under their own names.
+- `shapers` prints each weight as a fraction that isn't reduced, even of 1,000,000 steps.
 
 ## Other rules of a night
 - It has `plan`'s routes, commands and deadlines, and starts at rest. Ringing carries over from all
