@@ -1,6 +1,6 @@
 // The shape of a move, in whole numbers. It starts as a jump for each of a shaper's copies, and
 // three moving averages make it smooth, by limiting its jerk, its acceleration and its speed.
-import ./shaper { Impulse, Shaper, whole }
+import ./shaper { Impulse, Shaper }
 
 // A height for each tick, which rises from 0 to `top` and stays there. `max_rise` bounds its speed,
 // and `max_bend` its acceleration.
@@ -43,7 +43,9 @@ pub spec fn begun(impulses: [Impulse], tick: Int) -> Int {
 
 // Jumps by each copy's weight, in the tick after its delay.
 pub fn Curve.stairs(shaper: Shaper) -> Curve {
-  claim result.top == whole and result.max_rise == whole and result.max_bend == whole
+  claim result.top == shaper.steps
+    and result.max_rise == result.top
+    and result.max_bend == result.top
   claim result.duration() == shaper.longest_delay + 1
   claim every tick: Int { result.height(tick) == begun(shaper.impulses, tick) }
 
@@ -66,13 +68,13 @@ pub fn Curve.stairs(shaper: Shaper) -> Curve {
   }
 
   prove every tick: Int {
-    height_in(heights, whole, tick) == begun(shaper.impulses, tick)
-      and 0 <= begun(shaper.impulses, tick - 1) <= begun(shaper.impulses, tick) <= whole
+    height_in(heights, shaper.steps, tick) == begun(shaper.impulses, tick)
+      and 0 <= begun(shaper.impulses, tick - 1) <= begun(shaper.impulses, tick) <= shaper.steps
   } by {
     begun_only_grows(shaper.impulses, shaper.longest_delay, tick)
   }
 
-  Curve { heights, top: whole, max_rise: whole, max_bend: whole }
+  Curve { heights, top: shaper.steps, max_rise: shaper.steps, max_bend: shaper.steps }
 }
 
 // The tick at which the curve has reached its top.

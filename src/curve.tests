@@ -8,6 +8,11 @@ test "a shaper's stairs rise by each copy's weight, in the tick after its delay"
   expect Curve.stairs(zvd).listed() == [0, 250_000, 250_000, 750_000, 750_000, 1_000_000]
 }
 
+test "the stairs of a shaper in steps rise to that many, and wait for its first copy" {
+  zvdd = Design.cancel(:zvdd, 1).tune([Mode { frequency_hz: 1.0, damping_ratio: 0.0 }], 0.0, 4)
+  expect Curve.stairs(zvdd.in_steps(2)).listed() == [0, 0, 0, 1, 1, 2]
+}
+
 test "one average of a jump is a ramp" {
   expect Curve.jump().smoothed(4).listed() == [0, 1, 2, 3, 4]
 }

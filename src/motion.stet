@@ -1,6 +1,6 @@
 // One axis's move, and its command under a shaper: the encoder count to send at each tick.
 import ./curve { Curve, begun }
-import ./shaper { Impulse, Shaper, whole }
+import ./shaper { Impulse, Shaper }
 import ./travel { Angle, Count, Degrees, Travel, turn }
 
 part proofs/motion

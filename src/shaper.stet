@@ -2,16 +2,24 @@
 import math { pi }
 import ./structure { FrequencyError, Mode }
 
-// The weight of a whole move. Weights are whole millionths, so that they add up exactly.
+// The weight of a whole move, as a shaper is tuned. Weights are whole millionths, so that they add
+// up exactly.
 pub const whole = 1_000_000
+
+// How many steps of weight make a whole move.
+pub type Steps = Int where 1 <= it <= whole
 
 pub type Weight = Int where 0 <= it <= whole
 
-// One copy of the move. Its delay is in controller ticks.
+// One copy of the move. Its delay is in controller ticks, and its weight in its shaper's steps.
 pub data Impulse { delay: Size, weight: Weight }
 
-pub type Shaper { pub readonly impulses: List<Impulse>, pub readonly longest_delay: Size }
-  claim @impulses.sum(impulse => impulse.weight) == whole
+pub type Shaper {
+  pub readonly impulses: List<Impulse>,
+  pub readonly steps: Steps,
+  pub readonly longest_delay: Size,
+}
+  claim @impulses.sum(impulse => impulse.weight) == @steps
   claim every impulse in @impulses { impulse.delay <= @longest_delay }
 
 // From the quickest to the most forgiving of a wrong frequency.
@@ -117,5 +125,25 @@ fn round_weights(shares: Map<Int, F64>) -> Shaper {
     longest_delay = max(longest_delay, last.key)
   }
 
-  Shaper { impulses, longest_delay }
+  Shaper { impulses, steps: whole, longest_delay }
+}
+
+// The nearest shaper whose weights are whole numbers of these steps. It has no copy of 0 steps.
+pub fn Shaper.in_steps(self, steps: Steps) -> Shaper {
+  impulses = apportion(@impulses, @steps, steps).filter(impulse => impulse.weight > 0)
+  last = impulses.max_by(impulse => impulse.delay) else panic("some copy has a step")
+  Shaper { impulses, steps, longest_delay: last.delay }
+}
+
+// Turns weights that add up to `from` into the nearest that add up to `to`, which rounding each to
+// its own nearest might not. They're rounded down, and the steps left over go to the largest
+// remainders. Of equal ones the earlier goes first, so that a tie never makes the command longer.
+fn apportion(impulses: [Impulse], from: Steps, to: Steps) -> List<Impulse> {
+  var rounded = impulses.map(impulse => Impulse { ..impulse, weight: impulse.weight * to / from })
+  left_over = to - rounded.sum(impulse => impulse.weight)
+
+  var places = List.filled_by(impulses.size, at => at)
+  places.sort_by(at => -(impulses[at].weight * to % from))
+  for at in places[..left_over] { rounded[at].weight += 1 }
+  rounded
 }

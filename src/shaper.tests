@@ -109,3 +109,69 @@ test "the designs are named by kind and mode count" {
   expect designs(2).map(design => design.name()).join(" ")
     == "none ZV-1 ZVD-1 EI-1 ZVDD-1 ZV-2 ZVD-2 EI-2 ZVDD-2"
 }
+
+fn stepped(kind: Kind, damping_ratio: F64, steps: Steps) -> Shaper {
+  Design.cancel(kind, 1).tune([Mode { ..two_hz, damping_ratio }], 0.05, 100).in_steps(steps)
+}
+
+// In 64ths, the weights are 17.02, 31.97 and 15.01.
+test "each weight goes to its nearest step, if those add up to one move" {
+  expect stepped(:zvd, 0.02, 64).pairs() == [(0, 17), (25, 32), (50, 15)]
+}
+
+// In 13ths they're 3.46, 6.49 and 3.05, and in 32nds they're 8.511, 15.98 and 7.505.
+test "if they don't, the one that's nearest to a half goes the other way" {
+  expect stepped(:zvd, 0.02, 13).pairs() == [(0, 3), (25, 7), (50, 3)]
+  expect stepped(:zvd, 0.02, 32).pairs() == [(0, 9), (25, 16), (50, 7)]
+}
+
+test "of copies that are as near to a step, the earlier gets it" {
+  expect stepped(:zv, 0.0, 3).pairs() == [(0, 2), (25, 1)]
+  expect stepped(:zvdd, 0.0, 4).pairs() == [(0, 1), (25, 2), (50, 1)]
+}
+
+test "a copy of 0 steps is dropped, even the first, and the others keep their delays" {
+  shaper = stepped(:zvdd, 0.0, 2)
+  expect shaper.pairs() == [(25, 1), (50, 1)] and shaper.longest_delay == 50
+}
+
+// The least that the furthest weight can be off, in millionths of a step. It tries every way to
+// share out the steps that are `left`.
+fn least_miss(weights: [Int], steps: Int, left: Int) -> Int {
+  if weights.size == 1 { return (left * 1_000_000 - weights[0] * steps).abs() }
+
+  misses = List.filled_by(left + 1, given => {
+    miss = (given * 1_000_000 - weights[0] * steps).abs()
+    max(miss, least_miss(weights[1..], steps, left - given))
+  })
+
+  misses.min() else panic("there's always a way")
+}
+
+// How far each of the tuned weights is from its steps, in millionths of a step.
+fn misses(tuned: Shaper, steps: Steps) -> List<Int> {
+  given = Map.of_pairs(tuned.in_steps(steps).pairs())
+  tuned.pairs().map(((delay, weight)) => (given.get(delay) else 0) * 1_000_000 - weight * steps)
+}
+
+test "no other way to share out the steps is nearer" {
+  modes = [Mode { ..two_hz, damping_ratio: each(0.0, 0.02, 0.35) }]
+  (tuned, steps) = (Design.cancel(each(Kind.all), 1).tune(modes, 0.05, 100), each(1..=16))
+  expect misses(tuned, steps).map(miss => miss.abs()).max()
+    == least_miss(tuned.pairs().map(pair => pair.1), steps, steps)
+}
+
+test "any shaper's steps make one move, and each is under a step from its weight" (
+  kind: Kind,
+  modes: [Mode; 3],
+  steps: Steps,
+) {
+  tuned = Design.cancel(kind, 3).tune(modes, 0.05, 1000)
+  expect misses(tuned, steps).sum() == 0
+  expect misses(tuned, steps).all(miss => miss.abs() < 1_000_000)
+
+  shaper = tuned.in_steps(steps)
+  expect shaper.pairs().is_sorted() and shaper.impulses.all(impulse => impulse.weight > 0)
+  expect shaper.impulses.last()?.delay == shaper.longest_delay
+  expect tuned.in_steps(1_000_000) == tuned
+}
