@@ -61,7 +61,8 @@ fn run(command: Command) -> u8 {
       if survey.nights[survey.shown_at].is_complete() { 0 } else { exit_not_ready }
     }
     :shapers(file) => {
-      print(report.shaper_table(candidates(read_setup(file))))
+      telescope = read_setup(file)
+      print(report.shaper_table(candidates(telescope), telescope.weight_steps is not none))
       0
     }
     :trace(file, number, options) => {

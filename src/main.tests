@@ -2,7 +2,9 @@
 import csv
 import server/scenarios { CommandResult, run_command }
 import ./model { Row }
-import ./samples { Settings, example_azimuth, example_elevation, one_night, one_star, telescope }
+import ./samples {
+  Settings, example_azimuth, example_elevation, in_steps, one_night, one_star, telescope,
+}
 
 fn with_file(contents: Str, scene: fn()) {
   scenarios.run(main, autostart: false, files: [("in.json", contents)], scene)
@@ -544,5 +546,137 @@ test "a trace of the night is refused if even a later move is too long" with sce
   with_file(second_exposed_for("49990"), () => {
     expect run_command(each("trace in.json 1 --night", "trace in.json 1 --night --shaper none"))
       == refusal("move 2 needs more than 5,000,000 ticks to simulate")
+  })
+}
+
+// The rest have weights in the controller's own steps.
+
+test "every command refuses a weight_steps that's out of range" with scenarios {
+  with_file(in_steps(each("0", "1000001"), telescope([("near", 250.0, 48.0)])), () => {
+    for command in ["plan in.json", "night in.json", "shapers in.json", "trace in.json 1"] {
+      expect run_command(command) == refusal("weight_steps: must be 1 to 1000000")
+    }
+  })
+}
+
+fn expect_printed(command: Str, file: Str, lines: Str) {
+  with_file(file, () => {
+    expect run_command(command) == CommandResult { stdout: "{lines}\n" }
+  })
+}
+
+test "shapers prints each weight as a fraction that isn't reduced" with scenarios {
+  settings = Settings { tick_hz: 1000, tolerance: 0.1, error_percent: 5 }
+  file = one_night(settings, [(2.1, 0.02, 0.7)], [(3.3, 0.015, 0.6)], [])
+  table_text = """
+    shaper  axis       delay ticks  weight
+    none    azimuth              0   64/64
+    none    elevation            0   64/64
+    ZV-1    azimuth              0   33/64
+    ZV-1    azimuth            238   31/64
+    ZV-1    elevation            0   33/64
+    ZV-1    elevation          152   31/64
+    ZVD-1   azimuth              0   17/64
+    ZVD-1   azimuth            238   32/64
+    ZVD-1   azimuth            476   15/64
+    ZVD-1   elevation            0   17/64
+    ZVD-1   elevation          152   32/64
+    ZVD-1   elevation          303   15/64
+    EI-1    azimuth              0   17/64
+    EI-1    azimuth            238   32/64
+    EI-1    azimuth            476   15/64
+    EI-1    elevation            0   17/64
+    EI-1    elevation          152   32/64
+    EI-1    elevation          303   15/64
+    ZVDD-1  azimuth              0    9/64
+    ZVDD-1  azimuth            238   25/64
+    ZVDD-1  azimuth            476   23/64
+    ZVDD-1  azimuth            714    7/64
+    ZVDD-1  elevation            0    9/64
+    ZVDD-1  elevation          152   25/64
+    ZVDD-1  elevation          303   23/64
+    ZVDD-1  elevation          455    7/64
+    """
+
+  expect_printed("shapers in.json", in_steps("64", file), table_text)
+}
+
+// ZVDD-2 loses its copies at 273 and 987 ticks.
+test "shapers lists steps that add up to one move, and no copy that has none" with scenarios {
+  settings = Settings { tick_hz: 1000, tolerance: 0.1 }
+  file = one_night(settings, [(2.1, 0.015, 0.7), (5.6, 0.2, 0.2)], [], [])
+  table_text = """
+    shaper  axis       delay ticks  weight
+    none    azimuth              0   50/50
+    none    elevation            0   50/50
+    ZV-1    azimuth              0   26/50
+    ZV-1    azimuth            238   24/50
+    ZV-1    elevation            0   50/50
+    ZVD-1   azimuth              0   13/50
+    ZVD-1   azimuth            238   25/50
+    ZVD-1   azimuth            476   12/50
+    ZVD-1   elevation            0   50/50
+    EI-1    azimuth              0   13/50
+    EI-1    azimuth            238   25/50
+    EI-1    azimuth            476   12/50
+    EI-1    elevation            0   50/50
+    ZVDD-1  azimuth              0    7/50
+    ZVDD-1  azimuth            238   19/50
+    ZVDD-1  azimuth            476   18/50
+    ZVDD-1  azimuth            714    6/50
+    ZVDD-1  elevation            0   50/50
+    ZV-2    azimuth              0   17/50
+    ZV-2    azimuth             91    9/50
+    ZV-2    azimuth            238   16/50
+    ZV-2    azimuth            329    8/50
+    ZV-2    elevation            0   50/50
+    ZVD-2   azimuth              0    6/50
+    ZVD-2   azimuth             91    6/50
+    ZVD-2   azimuth            182    2/50
+    ZVD-2   azimuth            238   11/50
+    ZVD-2   azimuth            329   11/50
+    ZVD-2   azimuth            420    3/50
+    ZVD-2   azimuth            476    5/50
+    ZVD-2   azimuth            567    5/50
+    ZVD-2   azimuth            658    1/50
+    ZVD-2   elevation            0   50/50
+    EI-2    azimuth              0    6/50
+    EI-2    azimuth             91    6/50
+    EI-2    azimuth            182    2/50
+    EI-2    azimuth            238   11/50
+    EI-2    azimuth            329   11/50
+    EI-2    azimuth            420    3/50
+    EI-2    azimuth            476    5/50
+    EI-2    azimuth            567    5/50
+    EI-2    azimuth            658    1/50
+    EI-2    elevation            0   50/50
+    ZVDD-2  azimuth              0    2/50
+    ZVDD-2  azimuth             91    3/50
+    ZVDD-2  azimuth            182    2/50
+    ZVDD-2  azimuth            238    5/50
+    ZVDD-2  azimuth            329    9/50
+    ZVDD-2  azimuth            420    4/50
+    ZVDD-2  azimuth            476    5/50
+    ZVDD-2  azimuth            511    1/50
+    ZVDD-2  azimuth            567    8/50
+    ZVDD-2  azimuth            658    4/50
+    ZVDD-2  azimuth            714    2/50
+    ZVDD-2  azimuth            749    1/50
+    ZVDD-2  azimuth            805    3/50
+    ZVDD-2  azimuth            896    1/50
+    ZVDD-2  elevation            0   50/50
+    """
+
+  expect_printed("shapers in.json", in_steps("50", file), table_text)
+}
+
+test "a million steps change nothing but how the weights are printed" with scenarios {
+  file = second_exposed_for("1")
+  with_file(in_steps("1000000", file), () => {
+    for command in ["plan in.json --all", "night in.json", "trace in.json 2"] {
+      expect run_command(command) == run_command(command.replace("in.json", "-"), input: file)
+    }
+
+    expect run_command("shapers in.json").stdout.lines()[3].ends_with(" 515706/1000000")
   })
 }

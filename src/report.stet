@@ -4,7 +4,6 @@ import ./night { Night, Slot, Survey }
 import ./plan { Comparison, Move }
 import ./route { AxisName, Leg }
 import ./setup { Setup }
-import ./shaper { whole }
 import ./slew { Candidate, Trial }
 import ./travel { Degrees }
 
@@ -103,18 +102,22 @@ fn total_cells(night: Night, unshaped: Night, tick_hz: Int) -> List<Text> {
 }
 
 // A row for each delayed copy, ready to load into a controller.
-pub fn shaper_table(tried: [Candidate]) -> Text {
+pub fn shaper_table(tried: [Candidate], shows_fractions: Bool) -> Text {
   var rows: List<List<Text>> = [["shaper", "axis", "delay ticks", "weight"]]
   for candidate in tried {
     for (axis, tuned) in [("azimuth", candidate.azimuth), ("elevation", candidate.elevation)] {
       for impulse in tuned.impulses {
-        weight = (F64(impulse.weight) / F64(whole)).to_fixed(6)
+        weight = weight_cell(impulse.weight, tuned.steps, shows_fractions)
         rows.push([candidate.design.name(), axis, "{impulse.delay}", weight])
       }
     }
   }
 
   unicode.format_table(rows, [:left, :left, :right, :right])
+}
+
+fn weight_cell(weight: Int, steps: Int, is_fraction: Bool) -> Text {
+  if is_fraction { "{weight}/{steps}" } else { (F64(weight) / F64(steps)).to_fixed(6) }
 }
 
 fn angle(degrees: Degrees) -> Text { F64(degrees).to_fixed(4) }

@@ -83,6 +83,11 @@ pub fn exposing(file: Str, pointings: [(Str, F64, F64, F64)]) -> Text {
   "{file.cut_text(`"pointings"`).0}\"pointings\": [{listed.join(", ")}]}"
 }
 
+// Adds `weight_steps` to a file, with this as its value.
+pub fn in_steps(steps: Str, file: Str) -> Text {
+  file.replace(`"tick_hz"`, "\"weight_steps\": {steps}, \"tick_hz\"")
+}
+
 fn modes_json(modes: [(F64, F64, F64)]) -> Text {
   listed = modes.map(((hz, damping, coupling)) => {
     "\{\"frequency_hz\": {hz}, \"damping_ratio\": {damping}, \"coupling\": {coupling}}"

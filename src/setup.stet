@@ -1,6 +1,7 @@
 // Reads the JSON file that describes a telescope and its pointings.
 import json { Json }
 import ./motion { Drive, Rate, TickRate, max_ticks }
+import ./shaper { Steps }
 import ./structure { FrequencyError, Mode, Structure }
 import ./travel { Angle, CountsPerTurn, Degrees, Travel, turn }
 
@@ -9,6 +10,7 @@ pub data Pointing { name: Text, azimuth: Angle, elevation: Angle, exposure_ticks
 
 pub data Setup {
   tick_hz: TickRate,
+  weight_steps: Steps?,
   tolerance_arcsec: Positive,
   frequency_error: FrequencyError,
   settle_ticks: Size,
@@ -36,8 +38,9 @@ type Percent = F64 where 0.0 <= it < 100.0, "must be from 0 to under 100"
 type FileAngle = F64 where -7200.0 <= it <= 7200.0, "must be from -7200 to 7200"
 type FileRate = F64 where 1e-9 <= it <= 1e9, "must be from 1e-9 to 1e9"
 
-data SetupFile is Json {
+data SetupFile {
   tick_hz: TickRate,
+  weight_steps: Steps?,
   tolerance_arcsec: Positive,
   frequency_error_percent: Percent = 5.0,
   max_settle_s: Seconds = 30.0,
@@ -45,6 +48,8 @@ data SetupFile is Json {
   elevation: AxisFile,
   pointings: List<PointingFile>,
 }
+
+SetupFile is Json { null_is_none = false }
 
 data AxisFile {
   counts_per_turn: CountsPerTurn,
@@ -83,6 +88,7 @@ pub fn parse(source: [u8]) -> Setup {
 
   Setup {
     tick_hz: file.tick_hz,
+    weight_steps: file.weight_steps,
     tolerance_arcsec: file.tolerance_arcsec,
     frequency_error: file.frequency_error(),
     settle_ticks: file.ticks(file.max_settle_s, "max_settle_s"),

@@ -1,4 +1,4 @@
-import ./samples { telescope }
+import ./samples { in_steps, telescope }
 
 fn with_change(from: Str, to: Str) -> Text { telescope([("Vega", 10.0, 50.0)]).replace(from, to) }
 
@@ -55,6 +55,18 @@ test "an exposure that's negative or too long is refused" {
     == "pointings[0].exposure_s: can't be negative"
   expect complaint(`"Vega",`, `"Vega", "exposure_s": 50000.006,`)
     == "pointings[0].exposure_s: is more than 5,000,000 ticks"
+}
+
+test "weight_steps is from 1 to 1,000,000, and may be left out" {
+  steps = each(1, 64, 1_000_000)
+  expect parse(in_steps("{steps}", telescope([]))).weight_steps == steps
+  expect parse(telescope([])).weight_steps is none
+}
+
+test "any other weight_steps is refused" {
+  written =
+    each("0", "-64", "1000001", "99999999999999999999", "2.5", "64.0", `"64"`, "true", "null")
+  expect parse(in_steps(written, telescope([]))) fails Invalid { path: "weight_steps", .. }
 }
 
 test "a mode at exactly half the tick rate is refused" {

@@ -21,18 +21,27 @@ pub fn candidates(setup: Setup) -> List<Candidate> {
   }
 
   claim every candidate in result {
-    candidate.azimuth
-        == candidate.design.tune(setup.azimuth.modes, setup.frequency_error, setup.tick_hz)
-      and candidate.elevation
-        == candidate.design.tune(setup.elevation.modes, setup.frequency_error, setup.tick_hz)
+    across = candidate.design.tune(setup.azimuth.modes, setup.frequency_error, setup.tick_hz)
+    up = candidate.design.tune(setup.elevation.modes, setup.frequency_error, setup.tick_hz)
+    match setup.weight_steps {
+      some(steps) =>
+        candidate.azimuth == across.in_steps(steps) and candidate.elevation == up.in_steps(steps)
+      none => candidate.azimuth == across and candidate.elevation == up
+    }
   }
 
   most_modes = max(setup.azimuth.modes.size, setup.elevation.modes.size)
   designs(most_modes).map(design => Candidate {
     design,
-    azimuth: design.tune(setup.azimuth.modes, setup.frequency_error, setup.tick_hz),
-    elevation: design.tune(setup.elevation.modes, setup.frequency_error, setup.tick_hz),
+    azimuth: shaper_for(setup, setup.azimuth, design),
+    elevation: shaper_for(setup, setup.elevation, design),
   })
+}
+
+// The design as the controller would run it on this axis.
+fn shaper_for(setup: Setup, axis: Axis, design: Design) -> Shaper {
+  tuned = design.tune(axis.modes, setup.frequency_error, setup.tick_hz)
+  if setup.weight_steps is some(steps) { tuned.in_steps(steps) } else { tuned }
 }
 
 pub data NoShaper { reason: Text }
