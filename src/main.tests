@@ -680,3 +680,130 @@ test "a million steps change nothing but how the weights are printed" with scena
     expect run_command("shapers in.json").stdout.lines()[3].ends_with(" 515706/1000000")
   })
 }
+
+test "plan chooses the best shaper by its steps" with scenarios {
+  file = one_night(
+    Settings { tick_hz: 200, tolerance: 0.1, error_percent: 0 },
+    [(2.1, 0.025, 0.7)],
+    [(3.3, 0.015, 0.6)],
+    [("Altair", 204.6, 58.1, 0.0), ("nod", 204.61, 58.1, 0.0)],
+  )
+
+  table_text = """
+    move  pointing   azimuth      turn  elevation  shaper  command s  ready s
+       1  Altair    204.6000  +24.6000    58.1000  ZVD-1      14.965   16.215
+                                                   none       14.490   28.275
+                                                   ZV-1       14.730   17.290
+                                                   EI-1       14.965   16.215
+                                                   ZVDD-1     15.205   16.245
+       2  nod       204.6100   +0.0100    58.1000  ZVD-1       0.870    3.185
+                                                   none        0.395   15.460
+                                                   ZV-1        0.635    4.475
+                                                   EI-1        0.870    3.185
+                                                   ZVDD-1      1.110    3.425
+    """
+
+  expect_printed("plan in.json --all", in_steps("32", file), table_text)
+}
+
+// ZVDD-1's last copy would be 0.21 of a step, at 107 ticks. The one before it is at 71.
+fn heavily_damped() -> Text {
+  settings = Settings { tick_hz: 100, tolerance: 0.1, error_percent: 0 }
+  one_night(settings, [(1.5, 0.35, 1.0)], [], [("nod", 180.05, 60.0, 0.0)])
+}
+
+test "a command's end doesn't wait for a copy that's dropped" with scenarios {
+  table_text = """
+    move  pointing   azimuth     turn  elevation  shaper  command s  ready s
+       1  nod       180.0500  +0.0500    60.0000  ZV-1        0.990    1.540
+                                                  none        0.630    2.480
+                                                  ZVD-1       1.340    1.590
+                                                  EI-1        1.340    1.590
+                                                  ZVDD-1      1.340    2.120
+    """
+
+  expect_printed("plan in.json --all", in_steps("16", heavily_damped()), table_text)
+}
+
+// The wait is 3000 ticks, and a period is 67.
+test "nor does the deadline" with scenarios {
+  (file, last_delay) = each((heavily_damped(), 107), (in_steps("16", heavily_damped()), 71))
+  with_file(file, () => {
+    expect traced_rows("1 --shaper none").last()?.tick == 63 + last_delay + 3000 + 67
+  })
+}
+
+test "a trace goes by steps that don't divide a million" with scenarios {
+  file = one_star(
+    Settings { tick_hz: 20, tolerance: 20.0, error_percent: 0, settle_s: 0 },
+    (1_296_000, [(2.5, 0.1, 1.0)]),
+    (1 << 28, []),
+    (181.0, 60.0),
+  ).replace(`2, "max_acceleration_deg_s2": 1,`, `5, "max_acceleration_deg_s2": 25, "ramp_s": 0,`)
+
+  rows = """
+    tick,azimuth_count,elevation_count,error_arcsec
+    0,648000,44739243,3600.000000
+    1,648075,44739243,3587.490338
+    2,648225,44739243,3519.510667
+    3,648450,44739243,3348.758165
+    4,648750,44739243,3049.862010
+    5,649080,44739243,2637.454769
+    6,649440,44739243,2168.349559
+    7,649830,44739243,1705.574092
+    8,650250,44739243,1283.299484
+    9,650610,44739243,907.522123
+    10,650910,44739243,588.757856
+    11,651150,44739243,337.613127
+    12,651330,44739243,159.021974
+    13,651465,44739243,47.893881
+    14,651555,44739243,11.977622
+    15,651600,44739243,37.834911
+    16,651600,44739243,38.458462
+    17,651600,44739243,18.142738
+    18,651600,44739243,9.055132
+    19,651600,44739243,27.390552
+    20,651600,44739243,28.212030
+    21,651600,44739243,13.620131
+    22,651600,44739243,6.234210
+    23,651600,44739243,19.822831
+    24,651600,44739243,20.690044
+    25,651600,44739243,10.214960
+    26,651600,44739243,4.275033
+    27,651600,44739243,14.341174
+    """
+
+  expect_printed("trace in.json 1 --shaper ZVD-1", in_steps("15", file), rows)
+}
+
+test "night chooses the best shaper by its steps, and lists those that come out alike"
+    with scenarios {
+  file = one_night(
+    Settings { tick_hz: 200, tolerance: 0.1, error_percent: 0 },
+    [(2.1, 0.01, 0.7)],
+    [(3.3, 0.01, 0.6)],
+    [
+      ("Altair", 204.6, 58.1, 30.0),
+      ("nod", 204.61, 58.1, 1.0),
+      ("back", 204.6, 58.1, 1.0),
+      ("nod", 204.61, 58.1, 1.0),
+    ],
+  )
+
+  tables = """
+    move  pointing  start s  open s  close s
+       1  Altair      0.000  18.620   48.620
+       2  nod        48.620  56.330   57.330
+       3  back       57.330  65.785   66.785
+       4  nod        66.785  73.995   74.995
+
+    shaper  missed  night s  saved s
+    ZVD-1        0   74.995        -
+    none         4  138.535        -
+    ZV-1         0   77.865        -
+    EI-1         0   74.995        -
+    ZVDD-1       0   76.710        -
+    """
+
+  expect_night(in_steps("32", file), tables)
+}
