@@ -74,6 +74,34 @@ pub fn PlainAxis.error(self, band: PlainBand, tick: Int) -> F64 {
   worst * 1_296_000.0 / F64(@counts_per_turn)
 }
 
+// A line of what `shapers` prints. Its weight is `weight / steps`.
+pub data PlainCopy { delay: Int, weight: Int, steps: Int }
+
+// The copies that a table from `shapers` lists for one shaper and axis.
+pub fn listed_copies(table_text: Str, shaper: Str, axis: Str) -> List<PlainCopy> {
+  var copies = List<PlainCopy>()
+  for line in table_text.lines() {
+    [name, side, delay, weight] = line.words().list() else continue
+    if name != shaper or side != axis { continue }
+
+    (top, bottom) = weight.cut('/')
+    copies.push(PlainCopy {
+      delay: number(delay),
+      weight: number(top.replace(".", "")),
+      steps: number(bottom else "1000000"),
+    })
+  }
+
+  copies
+}
+
+fn number(digits: Str) -> Int { digits.to_int() else panic("the table has a number there") }
+
+// What a controller that's loaded with these copies makes of an unshaped move's counts.
+pub fn blended(copies: [PlainCopy], unshaped: [Int], tick: Int) -> F64 {
+  copies.sum(one => F64(one.weight * unshaped[max(tick - one.delay, 0)]) / F64(one.steps))
+}
+
 // Cable limits in tenths of a degree, as are the angles that its methods take.
 pub data PlainTravel { low: Int, high: Int, counts_per_turn: Int }
 

@@ -1,9 +1,10 @@
 // These tests go from a file's text to its plan and traces, and check them against ./model.
 import csv
-import ./model { PlainAxis, PlainBand, PlainMode, PlainTravel, Row }
+import ./model { PlainAxis, PlainBand, PlainMode, PlainTravel, Row, blended, listed_copies }
 import ./night { Night, Survey, mount_before, stops }
 import ./plan { moves }
-import ./samples { Settings, example_azimuth, one_night, one_star, telescope }
+import ./report { shaper_table }
+import ./samples { Settings, example_azimuth, in_steps, one_night, one_star, telescope }
 import ./setup { Axis, parse }
 import ./slew { Trial }
 
@@ -23,6 +24,7 @@ type Reach = Int where 100 <= it <= 3000
 type Encoder = Int where 1000 <= it <= 100_000_000
 type Limit = Int where 60 <= it <= 200
 type Small = Int where 0 <= it <= 20
+type FewSteps = Int where 1 <= it <= 100
 type ModeSketches = List<ModeSketch> where it.size <= 2
 type Pointings = List<(Tenths, Tenths)> where 1 <= it.size <= 3
 
@@ -41,6 +43,7 @@ data AxisSketch {
 
 data Sketch {
   rate: Small,
+  weight_steps: FewSteps?,
   tolerance: Small,
   error_percent: Small,
   settle: Small,
@@ -96,7 +99,7 @@ fn Sketch.json(self) -> Text {
     "\{\"name\": \"star\", \"azimuth_deg\": {in_degrees(bearing)}, \"elevation_deg\": {in_degrees(elevation)}}"
   })
 
-  """
+  file = """
     \{
       "tick_hz": {@tick_hz()}, "tolerance_arcsec": {@tolerance_arcsec()},
       "frequency_error_percent": {@error_percent}, "max_settle_s": {F64(@settle) / 5.0},
@@ -105,6 +108,8 @@ fn Sketch.json(self) -> Text {
       "pointings": [{pointings.join(", ")}]
     }
     """
+
+  if @weight_steps is some(steps) { in_steps("{steps}", file) } else { file }
 }
 
 fn Sketch.sent(self, axis: AxisSketch, counts: List<Int>) -> PlainAxis {
@@ -188,6 +193,36 @@ test "any telescope's plan and traces agree with a plain model" (sketch: Sketch)
       expect planned[at].outcome is :out_of_reach(:azimuth)
     }
   }
+}
+
+// The night's model, below, checks that a night sends the counts of these same traces.
+test "any telescope's traces are made of the copies that shapers lists" (sketch: Sketch) {
+  set_time_limit(120s)
+  setup = parse(sketch.json())
+  table_text = shaper_table(candidates(setup), sketch.weight_steps is not none)
+  for move in moves(setup) {
+    :planned(comparison) = move.outcome else continue
+    unshaped = traced_rows(setup, move.number, "none")
+    for trial in comparison.trials {
+      name = trial.design.name()
+      rows = traced_rows(setup, move.number, name)
+      for axis in ["azimuth", "elevation"] {
+        copies = listed_copies(table_text, name, axis)
+        expect copies.all(one => one.weight > 0)
+        expect copies.all(one => one.steps == (sketch.weight_steps else 1_000_000))
+
+        // Both the shaped counts and the unshaped ones are rounded, by up to half a count.
+        plain = counts_of(axis, unshaped)
+        for tick, count in counts_of(axis, rows) {
+          expect F64(count).is_near(blended(copies, plain, tick), 1.0 + 1e-6)
+        }
+      }
+    }
+  }
+}
+
+fn counts_of(axis: Str, rows: [Row]) -> List<Int> {
+  rows.map(row => if axis == "azimuth" { row.azimuth_count } else { row.elevation_count })
 }
 
 // The next are moves that ring much more at one frequency in the band than at those around it.
