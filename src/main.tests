@@ -443,6 +443,16 @@ test "a night with no pointings ends at once, and the simplest shaper wins the t
   expect_night(telescope([]), tables)
 }
 
+test "the simplest shaper wins a tie in which every exposure is missed" with scenarios {
+  file = telescope([("star", 250.0, 48.0)]).replace(`_arcsec": 2`, `_arcsec": 0.001`)
+  with_file(file, () => {
+    expect not run_command("plan in.json").stdout.contains("none")
+    totals =
+      run_command("night in.json").stdout.lines()[4..].map(line => line.words().list().join(" "))
+    expect totals == ["none", "ZV-1", "ZVD-1", "EI-1", "ZVDD-1"].map(name => "{name} 1 12.890 -")
+  })
+}
+
 test "a miss or a pointing that's out of reach makes a night's exit code 1" with scenarios {
   (elevation, tolerance, remark) =
     each((5.0, 2.0, "past the elevation limits"), (48.0, 0.001, "missed"))
