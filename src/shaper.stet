@@ -130,6 +130,14 @@ fn round_weights(shares: Map<Int, F64>) -> Shaper {
 
 // The nearest shaper whose weights are whole numbers of these steps. It has no copy of 0 steps.
 pub fn Shaper.in_steps(self, steps: Steps) -> Shaper {
+  claim result.steps == steps
+  claim result.impulses == apportion(@impulses, @steps, steps).filter(impulse => impulse.weight > 0)
+
+  // A command waits only for copies that move it.
+  claim any impulse in result.impulses {
+    impulse.weight > 0 and impulse.delay == result.longest_delay
+  }
+
   impulses = apportion(@impulses, @steps, steps).filter(impulse => impulse.weight > 0)
   last = impulses.max_by(impulse => impulse.delay) else panic("some copy has a step")
   Shaper { impulses, steps, longest_delay: last.delay }
@@ -139,11 +147,80 @@ pub fn Shaper.in_steps(self, steps: Steps) -> Shaper {
 // its own nearest might not. They're rounded down, and the steps left over go to the largest
 // remainders. Of equal ones the earlier goes first, so that a tie never makes the command longer.
 fn apportion(impulses: [Impulse], from: Steps, to: Steps) -> List<Impulse> {
+  proved require impulses.sum(impulse => impulse.weight) == from
+
+  claim result.size == impulses.size and result.sum(impulse => impulse.weight) == to
+
+  // Each copy keeps its delay, and its weight changes by less than a step.
+  claim every at in 0..impulses.size {
+    result[at].delay == impulses[at].delay and gain(impulses[at], from, result[at], to).abs() < from
+  }
+
+  // Moving a step from one copy to another wouldn't bring the two any nearer.
+  claim every a in 0..impulses.size {
+    every b in 0..impulses.size {
+      gain(impulses[a], from, result[a], to) - gain(impulses[b], from, result[b], to) <= from
+    }
+  }
+
   var rounded = impulses.map(impulse => Impulse { ..impulse, weight: impulse.weight * to / from })
   left_over = to - rounded.sum(impulse => impulse.weight)
 
   var places = List.filled_by(impulses.size, at => at)
+  spec unsorted = places
   places.sort_by(at => -(impulses[at].weight * to % from))
-  for at in places[..left_over] { rounded[at].weight += 1 }
+  prove every at in places { 0 <= at < impulses.size }
+  prove every a in 0..places.size {
+    every b in 0..a { places[a] != places[b] }
+  }
+
+  prove every at in 0..impulses.size { unsorted[at] == at and places.has(at) }
+  prove every a in 0..places.size {
+    every b in 0..a {
+      impulses[places[a]].weight * to % from <= impulses[places[b]].weight * to % from
+    }
+  }
+
+  for given, at in places[..left_over] {
+    invariant rounded.size == impulses.size
+    invariant every rank, place in places {
+      rounded[place].weight == impulses[place].weight * to / from + Int(rank < given)
+    }
+
+    rounded[at].weight += 1
+  }
+
+  prove every rank, place in places {
+    gain(impulses[place], from, rounded[place], to)
+      == (if rank < left_over { from } else { 0 }) - impulses[place].weight * to % from
+  }
+
+  prove every a in 0..impulses.size {
+    every b in 0..impulses.size {
+      gain(impulses[a], from, rounded[a], to) - gain(impulses[b], from, rounded[b], to) <= from
+    }
+  }
+
+  proof gains_add_up(impulses, from, rounded, to)
   rounded
+}
+
+// How many steps a copy gains by rounding, multiplied by `from` to make it a whole number.
+spec fn gain(before: Impulse, from: Int, after: Impulse, to: Int) -> Int {
+  after.weight * from - before.weight * to
+}
+
+// If no copy loses weight, then none gains more than they all do together.
+proof fn gains_add_up(before: [Impulse], from: Int, after: [Impulse], to: Int) {
+  require before.size == after.size
+
+  spec total =
+    after.sum(impulse => impulse.weight) * from - before.sum(impulse => impulse.weight) * to
+  claim if every at in 0..before.size { gain(before[at], from, after[at], to) >= 0 } {
+    total >= 0 and every at in 0..before.size { gain(before[at], from, after[at], to) <= total }
+  }
+
+  if not before.is_empty() {
+    gains_add_up(before[..before.size - 1], from, after[..after.size - 1], to)
+  }
 }

@@ -117,6 +117,10 @@ pub fn Trace.in_night(setup: Setup, number: Int, shaper_name: Text?) -> Trace {
   }
 
   :in_reach(visit) = all_stops[number - 1] else panic("its leg isn't blocked")
+
+  // Without this step, the search for the claims about the slew gets lost in the night's details.
+  prove Slew(setup, legs(setup)[number - 1], tried) returns slew and slew == visit.slew
+
   run = visit.run(setup, candidate, mount_before(setup, all_stops, candidate, number - 1))
   Trace.of(visit.slew, candidate, run.errors[..=run.free])
 }
