@@ -67,6 +67,7 @@ pub fn Curve.stairs(shaper: Shaper) -> Curve {
     height += jump
   }
 
+  // No weight is negative, so the stairs only rise, and they reach the top with the last copy.
   prove every tick: Int {
     height_in(heights, shaper.steps, tick) == begun(shaper.impulses, tick)
       and 0 <= begun(shaper.impulses, tick - 1) <= begun(shaper.impulses, tick) <= shaper.steps

@@ -167,14 +167,8 @@ fn apportion(impulses: [Impulse], from: Steps, to: Steps) -> List<Impulse> {
   left_over = to - rounded.sum(impulse => impulse.weight)
 
   var places = List.filled_by(impulses.size, at => at)
-  spec unsorted = places
   places.sort_by(at => -(impulses[at].weight * to % from))
-  prove every at in places { 0 <= at < impulses.size }
-  prove every a in 0..places.size {
-    every b in 0..a { places[a] != places[b] }
-  }
 
-  prove every at in 0..impulses.size { unsorted[at] == at and places.has(at) }
   prove every a in 0..places.size {
     every b in 0..a {
       impulses[places[a]].weight * to % from <= impulses[places[b]].weight * to % from
@@ -182,7 +176,6 @@ fn apportion(impulses: [Impulse], from: Steps, to: Steps) -> List<Impulse> {
   }
 
   for given, at in places[..left_over] {
-    invariant rounded.size == impulses.size
     invariant every rank, place in places {
       rounded[place].weight == impulses[place].weight * to / from + Int(rank < given)
     }
