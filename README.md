@@ -64,6 +64,35 @@ close, or at the deadline after a miss, and at least a tick after the command en
 
 The exit code is 1 if the first table has a miss or a pointing that's out of reach.
 
+## Weights in your controller's steps
+
+If your controller takes a weight as a whole number of steps, give the steps in a whole move as
+`weight_steps`. Then the shapers that you load are the ones that were simulated.
+[examples/steps.json](examples/steps.json) is the example's first two pointings, with
+`"weight_steps": 64`.
+
+    $ tmp/main shapers examples/steps.json | head -n 7
+    shaper  axis       delay ticks  weight
+    none    azimuth              0   64/64
+    none    elevation            0   64/64
+    ZV-1    azimuth              0   33/64
+    ZV-1    azimuth            238   31/64
+    ZV-1    elevation            0   33/64
+    ZV-1    elevation          152   31/64
+
+`plan`, `night` and `trace` all go by those weights, so the best shaper may change. In 64ths, EI-1
+needs 1.984 s for the dither, and not 0.909 s.
+
+    $ tmp/main plan examples/steps.json
+    move  pointing        azimuth      turn  elevation  shaper  command s  ready s
+       1  Altair         204.6000  +24.6000    58.1000  ZVD-2      15.153   15.052
+       2  Altair dither  204.6100   +0.0100    58.1000  ZVD-2       1.054    0.977
+
+The weights are as near as can be to those without `weight_steps`, while still adding up to one move.
+Each is rounded down, and the steps left over go to those that lost the most, or in a tie to the
+earlier. A copy of 0 steps is dropped, and nothing waits for it. The others keep their delays, so a
+shaper's first delay may not be 0. Shapers that come out alike are all still tried.
+
 ## The file
 
 It's JSON, as in [examples/night.json](examples/night.json). Fields with no default are required.
@@ -71,6 +100,7 @@ It's JSON, as in [examples/night.json](examples/night.json). Fields with no defa
 | Field | Meaning | Default |
 |-|-|-|
 | `tick_hz` | controller ticks per second, up to 1,000,000 | |
+| `weight_steps` | how many of the controller's steps of weight make a whole move, a whole number from 1 to 1,000,000 | weights to six decimals |
 | `tolerance_arcsec` | how far the image may be from its target, which is the pointing's nearest count | |
 | `frequency_error_percent` | how wrong a measured frequency may be | 5 |
 | `max_settle_s` | how long to wait for the image, from the end of the longest shaper's command | 30 |
@@ -149,6 +179,11 @@ be printed. They say nothing of a run that crashes.
   goes on for at least `max_settle_s` after that.
 - A shaper's delays are whole ticks, and its weights add up to exactly 1. A command is the weighted
   sum of those delayed copies of one move, rounded to counts.
+- With `weight_steps`, the weights are whole steps, and each is less than a step from what it is
+  without. Moving a step from one copy to another would bring them no nearer. Just the copies of 0
+  steps are dropped, the others keep their delays, and a shaper's length is its last copy's delay.
+- `plan`, `night` and `trace` all run one list of shapers, which is in steps only if the file has
+  `weight_steps`. That `shapers` prints this list is only tested.
 - Each count is within half a count of a curve that keeps to the speed and acceleration limits. So
   the counts that are sent can pass the speed limit, but by less than 1 count a tick, and the
   acceleration limit, but by less than 2 counts a tick squared. That's a lot for a fast controller:
@@ -186,6 +221,9 @@ be printed. They say nothing of a run that crashes.
   night as one long command, on generated telescopes and on 100 nods of a lightly damped mode.
 - The period of the slowest mode, which is how far the simulation runs past the deadline.
 - That the shapers cancel ringing, and which modes they choose.
+- That `shapers` lists what's run. On generated telescopes, with and without `weight_steps`, each
+  trace is compared with a plain sum of the copies that it prints.
+- Which copy gets a step in a tie.
 - That a long move reaches the speed and acceleration limits, and that a command ends when its last
   copy does, and no later.
 - Which way half a turn goes, and which shaper is shown if none is ready.
@@ -195,5 +233,5 @@ be printed. They say nothing of a run that crashes.
 
 ## What's checked at run time
 
-That tuning a shaper gives delays and weights in range is checked on every call, and so is that both
-axes have the file's tick rate. The program stops if either fails.
+That tuning a shaper and rounding it to steps give delays and weights in range is checked on every
+call, and so is that both axes have the file's tick rate. The program stops if either fails.

@@ -18,16 +18,32 @@ expect_text() {
   grep -qF -- "$2" "$1" || { echo "expected '$2' in $1, but got: $(cat "$1")"; exit 1; }
 }
 
-example=$(dirname "$0")/../examples/night.json
+# README.md shows all of the file $2, between the command $1 and the next paragraph.
+expect_shown() {
+  awk -v command="    \$ tmp/main $1" '
+    /^[^ ]/ { shown = 0 } shown { print substr($0, 5) } $0 == command { shown = 1 }
+  ' "$top/README.md" > shown
+  [ "$(cat shown)" = "$(cat "$2")" ] || { echo "README.md doesn't show $1 as: $(cat "$2")"; exit 1; }
+}
+
+top=$(dirname "$0")/..
+example=$top/examples/night.json
 
 expect_exit 0 "$PROGRAM" plan "$example"
 expect_text out '4  Vega           -71.1000  -322.4000    61.4000  EI-1      163.875  163.798  long way'
 
-# README.md shows the whole output, between the command and the next paragraph.
 expect_exit 0 "$PROGRAM" night "$example"
-awk '/^[^ ]/ { shown = 0 } shown { print substr($0, 5) } /\$ tmp\/main night/ { shown = 1 }' \
-  "$(dirname "$0")/../README.md" > shown
-[ "$(cat shown)" = "$(cat out)" ] || { echo "README.md doesn't show this night: $(cat out)"; exit 1; }
+expect_shown 'night examples/night.json' out
+
+expect_exit 0 "$PROGRAM" shapers "$top/examples/steps.json"
+head -n 7 out > first_rows
+expect_shown 'shapers examples/steps.json | head -n 7' first_rows
+
+expect_exit 0 "$PROGRAM" plan "$top/examples/steps.json"
+expect_shown 'plan examples/steps.json' out
+
+expect_exit 0 "$PROGRAM" plan "$top/examples/steps.json" --all
+expect_text out 'EI-1        0.875    1.984'
 
 expect_exit 2 "$PROGRAM" plan missing
 expect_text err 'no such file or folder'
