@@ -22,3 +22,12 @@ many_modes 252 40 "$eight_slow_modes" 0 > slow.json
 expect_many_copies slow.json ZVDD-8
 within "$(thrice_the_time_of plan alike.json --all)" plan slow.json --all
 expect_33_shapers
+
+# Rounding them to steps is quick too, and each of the 41 shapers on each axis still makes one move.
+sed 's/"tick_hz"/"weight_steps": 999983, &/' long.json > steps.json
+within "$(thrice_the_time_of shapers long.json)" shapers steps.json
+awk -F '[ /]+' 'NR > 1 { sum[$1 " " $2] += $4 }
+  END { for (key in sum) { count++; if (sum[key] != 999983) exit 1 } exit count != 82 }' out ||
+  fail "expected 41 shapers on each axis, whose steps add up to 999,983"
+within "$(thrice_the_time_of trace long.json 1 --shaper none)" trace steps.json 1 --shaper ZVDD-10
+expect_long_trace
