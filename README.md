@@ -170,46 +170,68 @@ Without `--thorough`, the scripts get an unoptimized build, and take several min
 The proofs begin with the file's values once they're read, and end with the numbers that are about to
 be printed. They say nothing of a run that crashes.
 
+They also take the simulated error as given. That it's the right error for the command, across the
+band and with the ringing of a night's earlier moves, is only tested. So every rule below about being
+ready or opening an exposure is proved of the simulation, and not of the telescope.
+
+**Moves**
+
 - The azimuth goes the shortest way that the cables allow. A pointing is called out of reach only if
   it can't be reached within the limits, and each move starts where the last one ended.
 - Under any shaper, the count at every tick is within the cable limits, and never steps away from
   the target.
 - A command begins on its start count. From the reported command end, both axes are exactly on their
-  target counts, which are the nearest to the pointing that are within the limits. The simulation
-  goes on for at least `max_settle_s` after that.
-- A shaper's delays are whole ticks, and its weights add up to exactly 1. A command is the weighted
-  sum of those delayed copies of one move, rounded to counts.
-- With `weight_steps`, the weights are whole steps, and each is less than a step from what it is
-  without. Moving a step from one copy to another would bring them no nearer. Just the copies of 0
-  steps are dropped, the others keep their delays, and a shaper's length is its last copy's delay.
-- `plan`, `night` and `trace` all run one list of shapers, which is in steps only if the file has
-  `weight_steps`. That `shapers` prints this list is only tested.
+  target counts, which are the nearest to the pointing that are within the limits.
 - Each count is within half a count of a curve that keeps to the speed and acceleration limits. So
   the counts that are sent can pass the speed limit, but by less than 1 count a tick, and the
   acceleration limit, but by less than 2 counts a tick squared. That's a lot for a fast controller:
   the example's azimuth changes speed by 2 counts in a tick, where its limit is 0.75.
-- The ready tick is the first from which the simulated error stays within tolerance to the end. A
-  shaper is called not ready only if there's no such tick by the deadline.
-- Every move in reach is tried unshaped, and under each kind of shaper for every number of either
-  axis's modes, tuned to each axis's own. None of those is ready sooner than the best one.
-- `plan` has a move for each pointing, in order, with that move's own route and trials. `trace` gives
-  the same move, under the shaper that's named or else the best one. The best one's trace keeps to
-  the plan's command end and ready time.
-- No file is accepted that has both a frequency error and a damping ratio under 0.001.
-- A move is refused as too long only if an axis's curve, or the whole simulation, comes to about
-  5,000,000 ticks or more, or if the slowest mode's period is refused. Working that out is only
-  tested.
+
+**Shapers**
+
+- A shaper's delays are whole ticks, and its weights add up to exactly 1. A command is the weighted
+  sum of those delayed copies of one move, rounded to counts.
+- With `weight_steps`, the weights are whole steps, and each is less than a step from what it is
+  without. Moving a step from one copy to another would bring them no nearer.
+- Rounding to steps drops the copies of 0 steps, and no others. The rest keep their delays, and the
+  shaper ends with the last of them.
+- `plan`, `night` and `trace` all run the same shapers, rounded to steps if the file has
+  `weight_steps` and not otherwise. That `shapers` prints those same ones is only tested.
+
+**Plans**
+
+- `plan` has a move for each pointing, in order. Every move in reach is tried unshaped, and under each
+  kind of shaper for every number of modes, tuned to each axis's own. None of those is ready sooner
+  than the best one.
+- A move's deadline is `max_settle_s` after its longest command ends, and it's simulated at least
+  that far.
+- A move is ready at the first tick from which the error stays within tolerance to the simulation's
+  end. A shaper is called not ready only if there's no such tick by the deadline.
+- `trace` gives the same move as `plan`, under the shaper that's named or else the best one. The best
+  one's trace keeps to the plan's command end and ready time.
+
+**Nights**
+
 - A night has `plan`'s routes, commands and deadlines, so its counts are within the cable limits too.
-- A night is refused if `plan` would refuse a move, if a move's deadline and exposure come to over
-  5,000,000 ticks, or if the shaper's name isn't known, and for nothing else.
-- An exposure opens at the first tick from which the simulated error stays within tolerance, both to
-  `plan`'s last tick and to the close. It's missed only if there's no such tick by the deadline.
-- Each move of a night starts when the last one left the telescope free, by the rule above, and is
-  simulated from the ringing that it handed on. That this is the right ringing is only tested.
-- Every shaper's night is run. None misses fewer than the best, or as few and ends sooner, and a tie
-  goes to the one that's tried first.
-- `trace --night` has the night's shaper and errors, up to the tick when the telescope is free. While
-  the exposure is open, those errors are within tolerance.
+- An exposure opens at the first tick from which the error stays within tolerance, both to the close
+  and to the end of `plan`'s simulation. It's missed only if there's no such tick by the deadline.
+- The next move starts as soon as the telescope is free. That's at the close, or at the deadline
+  after a miss, but at least a tick after the command ends.
+- Every shaper's night is run. None misses fewer than the best, or as few and ends sooner. Counting
+  the misses is only tested.
+- `trace --night` has the night's shaper and errors, until the telescope is free. While the exposure
+  is open, those errors are within tolerance.
+
+In a plan or a night, a tie goes to the shaper that's tried first, and `none` is the first of all.
+That the rest are tried from the simplest up is only tested.
+
+**Refusals**
+
+- No file is accepted that has both a frequency error and a damping ratio under 0.001.
+- A move is refused as too long only if it needs about 5,000,000 ticks or more. That includes the
+  wait, and then one period of the slowest mode. Working out that period is only tested.
+- Once the file is read, a night is refused for just three things: a move that `plan` would refuse,
+  a move whose deadline and exposure come to over 5,000,000 ticks, or an unknown shaper's name.
 
 ## What's only tested
 
@@ -217,8 +239,9 @@ be printed. They say nothing of a run that crashes.
   and on generated telescopes whose axes differ, with a plain model of the whole plan.
 - Both promises about the band. The errors are compared with a plain sweep of it, on those telescopes
   and on generated sudden jumps, with bands up to ±99.9% and modes that cancel each other.
-- A night's errors, and the promises about its band. They're compared with a plain sweep of the whole
-  night as one long command, on generated telescopes and on 100 nods of a lightly damped mode.
+- That ringing carries over from move to move in a night, and the promises about a night's band. Its
+  errors are compared with a plain sweep of the whole night as one long command, on generated
+  telescopes and on 100 nods of a lightly damped mode.
 - The period of the slowest mode, which is how far the simulation runs past the deadline.
 - That the shapers cancel ringing, and which modes they choose.
 - That `shapers` lists what's run. On generated telescopes, with and without `weight_steps`, each
