@@ -44,3 +44,44 @@ They use examples/night.json, with the changes given.
 Two slips, made together in a scratch copy, left all 117 claims proved: letting all ringing die away
 before each move of a night, and counting pointings out of reach in place of misses. The committed
 code does both jobs rightly, but README.md should call them only tested.
+
+## 2027-01-07, a second look (3bc1ac1)
+
+**One bug was found. It wastes time, and gives no wrong answer.**
+
+### Bug: `plan` works for minutes before it refuses a move that's too long
+- **Input:** examples/night.json, with `tick_hz` 10000 and the azimuth's `max_speed_deg_s` 0.5. The
+  pointings are its first three, repeated 33 times, and then Vega. That last move unwinds 322°, which
+  takes 645 s, and 5,000,000 ticks are 500 s.
+- **Right answer:** `slew: move 100 needs more than 5,000,000 ticks to simulate`, within seconds.
+  NOTES.md says that `plan` prints no table then, so the wait buys nothing. `night` and `trace FILE 100`
+  refuse the same move with the same words in under 0.1 s.
+- **What it did:** `plan` printed nothing for 230 s on four cores, and then only that line, with exit
+  code 2. With 10 repeats it took 85 s. A list with several such moves costs a wait for each.
+
+### What was tried
+- 410 random telescopes of kinds that the last review didn't list, against a separate sweep of the
+  band: 2 kHz to 1 MHz ticks, 5 to 9 modes an axis, damping up to 0.999999, bands from ±1e-9% to ±95%,
+  modes just under half the tick rate, and 60 nods of a lightly damped mode. About half had
+  `weight_steps`. The sweep ran on the traces' own counts, with a night's traces joined into one
+  command. No error was understated by more than 0.3%, and the start and ready times fitted the
+  traces. Five errors seemed overstated, until the sweep was made finer.
+- About 9,600 shapers as `shapers` prints them, against the textbook's formulas, with tied strengths,
+  shared delays, zero couplings and heavy damping. Every weight was within a millionth.
+- The command line: odd move numbers and shaper names, misplaced options, standard input and a folder.
+- Text: a byte order mark, CRLF, UTF-16, Latin-1, wide, empty and right-to-left names, a number of
+  5,000 digits, and a million open brackets.
+- Pointings a hair either side of a 0° to 360° travel's ends, and repeated pointings with no wait.
+  The only blemish was a tiny turn that's shown as `-0.0000`.
+
+### For the owner to decide
+The seven gaps above still stand. These two also use examples/night.json.
+
+8. **Many modes or a fast controller make `plan` slow, and README's timings mention neither.** The five
+   moves take 0.7 s as given, and 11 s at 10 kHz. Add 18 faint modes to each axis (10 to 44 Hz, 2 Hz
+   apart, with 1% damping and a coupling of 0.001), and at 1 kHz they take 66 s, for the same shaper
+   and ready times within 1 ms. At that rate, 300 pointings would take about an hour. Should a file be
+   able to limit how many modes the shapers cancel?
+9. **An exposure can be given less time than it asks for,** since it's rounded to the nearest tick. At
+   20 Hz, `night` closes a 0.12 s exposure after 0.100 s and starts the next move, and gives a 0.02 s
+   one no time at all. A camera that keeps its own time would still be open. Should exposures round up?
