@@ -323,6 +323,65 @@ test "night shows the best shaper's times, and what each shaper saves" with scen
   expect_night(file, tables)
 }
 
+// The example's telescope with no frequency error, nodding between exposures of these lengths.
+fn nods(tick_hz: Int, exposures: [F64]) -> Text {
+  names = ["a", "b", "c", "d", "e"]
+  pointings = List.filled_by(exposures.size, at => {
+    (names[at], if at % 2 == 0 { 180.01 } else { 180.0 }, 60.0, exposures[at])
+  })
+
+  settings = Settings { tick_hz, tolerance: 0.1, error_percent: 0 }
+  one_night(settings, example_azimuth, example_elevation, pointings)
+}
+
+test "a slow controller gives an exposure all the time that it asks for" with scenarios {
+  tables = """
+    move  pointing  start s  open s  close s
+       1  a           0.000   0.800    0.950
+       2  b           0.950   1.750    1.800
+       3  c           1.850   2.700    2.800
+       4  d           2.800   3.600    3.600
+
+    shaper  missed  night s  saved s
+    ZVD-1        0    3.700   72.800
+    none         0   76.500    0.000
+    ZV-1         0   38.150   38.350
+    EI-1         0    3.700   72.800
+    ZVDD-1       0   40.050   36.450
+    ZV-2         0   35.000   41.500
+    ZVD-2        0    4.450   72.050
+    EI-2         0    4.450   72.050
+    ZVDD-2       0   31.400   45.100
+    """
+
+  expect_night(nods(20, [0.12, 0.02, 0.1, 0.0]), tables)
+}
+
+// As floats, 0.07, 0.55 and 1.1 times 100 each come to a little over a whole number.
+test "an exposure gets another tick for its ninth decimal, but not for its tenth" with scenarios {
+  tables = """
+    move  pointing  start s  open s  close s
+       1  a           0.000   0.790    0.860
+       2  b           0.880   1.670    2.220
+       3  c           2.220   3.010    4.110
+       4  d           4.110   4.890    4.970
+       5  e           4.990   5.780    5.850
+
+    shaper  missed  night s  saved s
+    ZVD-1        0    5.870   92.350
+    none         0   98.220    0.000
+    ZV-1         0   19.580   78.640
+    EI-1         0    5.870   92.350
+    ZVDD-1       0   21.900   76.320
+    ZV-2         0   11.220   87.000
+    ZVD-2        0    6.710   91.510
+    EI-2         0    6.710   91.510
+    ZVDD-2       0   16.780   81.440
+    """
+
+  expect_night(nods(100, [0.07, 0.55, 1.1, 0.070000001, 0.0700000001]), tables)
+}
+
 test "ringing carries over at every frequency in the band" with scenarios {
   file = one_night(
     Settings { tick_hz: 50, tolerance: 0.3, settle_s: 20 },
