@@ -32,6 +32,7 @@ pub data Invalid { path: Text, reason: Text }
 
 pub type Positive = F64 where it > 0.0, "must be above 0"
 type Seconds = F64 where it >= 0.0, "can't be negative"
+type ExactSeconds = Decimal(9)
 type Percent = F64 where 0.0 <= it < 100.0, "must be from 0 to under 100"
 
 // Angles and rates are read as floats, since other programs print them with any number of digits.
@@ -147,6 +148,17 @@ fn SetupFile.axis(self, axis: AxisFile, path: Str) -> Axis {
 }
 
 fn SetupFile.pointing(self, index: Int) -> Pointing {
+  // An exposure gets no less time than it asks for, and not a whole tick more. It's refused only if
+  // 5,000,000 ticks would be too few.
+  claim if ExactSeconds.from_float(@pointings[index].exposure_s, :half_even) is some(asked) {
+    (second, needed) = (1_000_000_000, asked.units * @tick_hz)
+    if succeeds {
+      needed <= result.exposure_ticks * second < needed + second
+    } else {
+      needed > 5_000_000 * second
+    }
+  }
+
   written = @pointings[index]
   Pointing {
     name: written.name,

@@ -1,4 +1,4 @@
-import ./samples { in_steps, telescope }
+import ./samples { Settings, in_steps, one_star, telescope }
 
 fn with_change(from: Str, to: Str) -> Text { telescope([("Vega", 10.0, 50.0)]).replace(from, to) }
 
@@ -48,6 +48,27 @@ test "an exposure is rounded to the nearest tick, and is 0 if it's left out" {
   )
 
   expect parse(with_change(`"Vega",`, "\"Vega\", {field}")).pointings[0].exposure_ticks == ticks
+}
+
+type Asked = Int where 0 <= it <= 4_999_999
+type Nudge = Int where -2 <= it <= 2
+
+// The exposures are drawn a few nanoseconds from a tick, or from a place between two ticks.
+test "no exposure gets less time than it asks for, or a whole tick more" (
+  tick_hz: TickRate,
+  ticks: Asked,
+  sixteenths: u8,
+  nudge: Nudge,
+) {
+  second = 1_000_000_000
+  asked = max((ticks * second + Int(sixteenths % 16) * second / 16) / tick_hz + nudge, 0)
+  written = "{asked / second}.{(asked % second).zero_pad(9)}"
+  file = one_star(Settings { tick_hz, tolerance: 1.0 }, (360, []), (360, []), (180.0, 60.0))
+    .replace(`"max_settle_s": 30`, `"max_settle_s": 0`)
+    .replace(`"star",`, "\"star\", \"exposure_s\": {written},")
+
+  given = parse(file).pointings[0].exposure_ticks
+  expect (given - 1) * second < asked * tick_hz <= given * second
 }
 
 test "an exposure that's negative or too long is refused" {
