@@ -21,6 +21,7 @@
 12. The shapers that `shapers` lists are exactly those that `plan`, `night` and `trace` run.
 13. No weight is a whole step or more from what it is without `weight_steps`.
 14. `weight_steps` changes no answer for a file that doesn't have it.
+15. No exposure is given less time than it asks for, to nine decimals, or a whole tick more.
 
 ## Other rules
 - When both ways are exactly half a turn, the azimuth goes toward the middle of its travel, and
@@ -47,8 +48,10 @@
 - Of shapers that are ready at the same tick, the one for fewer modes wins, and then the quicker kind.
   If none is ready, the one that's left ringing least is shown.
 - A mode's strength is `|coupling| / frequency²`. EI is tuned to the file's frequency error.
-- Angles and rates are rounded to nine decimals, and times and delays to the nearest tick. A ramp
-  takes at least one tick. Times are shown rounded up to a millisecond.
+- Angles, rates and exposures are rounded to nine decimals, with a tie going to the even digit. An
+  exposure then gets the fewest ticks that are at least that long, and the limits apply to those.
+- Other times and delays are rounded to the nearest tick. A ramp takes at least one tick. Times are
+  shown rounded up to a millisecond.
 - A field that the program doesn't know is refused, so that a misspelling can't pass for a default.
 - A move has at most 5,000,000 ticks. If any has more, `plan` names it and prints no table.
 

@@ -105,7 +105,7 @@ It's JSON, as in [examples/night.json](examples/night.json). Fields with no defa
 | `frequency_error_percent` | how wrong a measured frequency may be | 5 |
 | `max_settle_s` | how long to wait for the image, from the end of the longest shaper's command | 30 |
 | `pointings` | a list, each with `name`, `azimuth_deg` and `elevation_deg` | |
-| `exposure_s` | in a pointing, how long its exposure is, up to 5,000,000 ticks | 0 |
+| `exposure_s` | in a pointing, how long its exposure is. It's taken to nine decimals and rounded up to whole ticks, of which there can be 5,000,000 | 0 |
 | `azimuth`, `elevation` | the two axes, each with the fields below | |
 | `counts_per_turn` | encoder counts in 360°, up to 2^36. Count 0 is at 0° | |
 | `min_deg`, `max_deg`, `start_deg` | the cable limits and the first position, within ±7200 | |

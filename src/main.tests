@@ -305,19 +305,19 @@ test "night shows the best shaper's times, and what each shaper saves" with scen
        1  Altair      0.000   14.890   44.890
        2  nod        44.890   45.680   46.680
        3  back       46.680   47.470   48.470
-       4  nod        48.470   49.260   49.510
-       5  Vega       49.510  189.960  249.960
+       4  nod        48.470   49.260   49.520
+       5  Vega       49.520  189.970  249.970
 
     shaper  missed  night s  saved s
-    ZVD-1        0  249.960   89.350
-    none         0  339.310    0.000
-    ZV-1         0  259.500   79.810
-    EI-1         0  249.960   89.350
-    ZVDD-1       0  263.690   75.620
-    ZV-2         0  253.350   85.960
-    ZVD-2        0  250.690   88.620
-    EI-2         0  250.690   88.620
-    ZVDD-2       0  255.060   84.250
+    ZVD-1        0  249.970   89.350
+    none         0  339.320    0.000
+    ZV-1         0  259.510   79.810
+    EI-1         0  249.970   89.350
+    ZVDD-1       0  263.700   75.620
+    ZV-2         0  253.360   85.960
+    ZVD-2        0  250.700   88.620
+    EI-2         0  250.700   88.620
+    ZVDD-2       0  255.070   84.250
     """
 
   expect_night(file, tables)

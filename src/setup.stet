@@ -102,8 +102,19 @@ pub fn parse(source: [u8]) -> Setup {
 fn SetupFile.frequency_error(self) -> FrequencyError { @frequency_error_percent / 100.0 }
 
 fn SetupFile.ticks(self, seconds: Seconds, path: Str) -> Size {
-  (seconds * F64(@tick_hz)).round().to_int(0, max_ticks)
-    else fail Invalid { path, reason: "is more than {max_ticks.with_commas()} ticks" }
+  (seconds * F64(@tick_hz)).round().to_int(0, max_ticks) else fail too_many_ticks(path)
+}
+
+// The fewest ticks that last this long. In floats, 0.07 s at 100 Hz would come to over 7.
+fn SetupFile.ticks_covering(self, seconds: Seconds, path: Str) -> Size {
+  exact = ExactSeconds.from_float(seconds, :half_even) else fail too_many_ticks(path)
+  ticks = exact.units.mul_div(@tick_hz, 1_000_000_000, :ceiling) else fail too_many_ticks(path)
+  if ticks > max_ticks { fail too_many_ticks(path) }
+  ticks
+}
+
+fn too_many_ticks(path: Str) -> Invalid {
+  Invalid { path, reason: "is more than {max_ticks.with_commas()} ticks" }
 }
 
 fn SetupFile.axis(self, axis: AxisFile, path: Str) -> Axis {
@@ -164,7 +175,7 @@ fn SetupFile.pointing(self, index: Int) -> Pointing {
     name: written.name,
     azimuth: degrees(written.azimuth_deg),
     elevation: degrees(written.elevation_deg),
-    exposure_ticks: @ticks(written.exposure_s, "pointings[{index}].exposure_s"),
+    exposure_ticks: @ticks_covering(written.exposure_s, "pointings[{index}].exposure_s"),
   }
 }
 

@@ -39,12 +39,17 @@ test "times and angles are rounded to the nearest" {
   expect parse(with_change("260", "1.0000000006")).azimuth.start == 1.000000001
 }
 
-test "an exposure is rounded to the nearest tick, and is 0 if it's left out" {
+test "an exposure is taken to nine decimals and rounded up to a tick, and is 0 if it's left out" {
   (field, ticks) = each(
     ("", 0),
-    (`"exposure_s": 0.254,`, 25),
+    (`"exposure_s": -0.0,`, 0),
+    (`"exposure_s": 1e-300,`, 0),
+    (`"exposure_s": 6e-10,`, 1),
+    (`"exposure_s": 0.07,`, 7),
+    (`"exposure_s": 0.254,`, 26),
     (`"exposure_s": 0.256,`, 26),
-    (`"exposure_s": 50000.004,`, 5_000_000),
+    (`"exposure_s": 0.30000000000000004,`, 30),
+    (`"exposure_s": 50000.0000000004,`, 5_000_000),
   )
 
   expect parse(with_change(`"Vega",`, "\"Vega\", {field}")).pointings[0].exposure_ticks == ticks
@@ -74,7 +79,8 @@ test "no exposure gets less time than it asks for, or a whole tick more" (
 test "an exposure that's negative or too long is refused" {
   expect complaint(`"Vega",`, `"Vega", "exposure_s": -0.001,`)
     == "pointings[0].exposure_s: can't be negative"
-  expect complaint(`"Vega",`, `"Vega", "exposure_s": 50000.006,`)
+  too_long = each("50000.000000001", "50000.004", "50000.006", "9e9", "1e300")
+  expect complaint(`"Vega",`, "\"Vega\", \"exposure_s\": {too_long},")
     == "pointings[0].exposure_s: is more than 5,000,000 ticks"
 }
 
