@@ -3,7 +3,8 @@ import csv
 import server/scenarios { CommandResult, run_command }
 import ./model { Row }
 import ./samples {
-  Settings, example_azimuth, example_elevation, in_steps, one_night, one_star, telescope,
+  Settings, close_modes, example_azimuth, example_elevation, in_steps, one_night, one_star,
+  telescope,
 }
 
 fn with_file(contents: Str, scene: fn()) {
@@ -280,11 +281,113 @@ test "a trace names the azimuth's limits, or a move that's too long" with scenar
   })
 }
 
-fn expect_night(file: Str, tables: Str) {
+fn expect_printed(command: Str, file: Str, lines: Str) {
   with_file(file, () => {
-    expect run_command("night in.json") == CommandResult { stdout: "{tables}\n" }
+    expect run_command(command) == CommandResult { stdout: "{lines}\n" }
   })
 }
+
+test "plan names no shaper whose ringing comes back during the exposure" with scenarios {
+  table_text = """
+    move  pointing   azimuth     turn  elevation  shaper  command s  ready s
+       1  dither    180.0070  +0.0070    60.0000  ZV-2        0.835    0.790
+                                                  none        0.360        -  not ready: 9.310 arcsec left
+                                                  ZV-1        0.600        -  not ready: 0.189 arcsec left
+                                                  ZVD-1       0.835        -  not ready: 0.155 arcsec left
+                                                  EI-1        0.835        -  not ready: 0.155 arcsec left
+                                                  ZVDD-1      1.075        -  not ready: 0.155 arcsec left
+                                                  ZVD-2       1.305    1.230
+                                                  EI-2        1.305    1.230
+                                                  ZVDD-2      1.785    1.655
+    """
+
+  expect_printed("plan in.json --all", close_modes([("dither", 180.007, 60.0, 30.0)]), table_text)
+}
+
+// Under ZVD-1, the image first strays 6.965 s after it's ready.
+test "plan watches each pointing's own exposure, up to and including its close" with scenarios {
+  file = close_modes([
+    ("none", 180.007, 60.0, 0.0),
+    ("short", 180.0, 60.0, 6.96),
+    ("long", 180.007, 60.0, 6.965),
+    ("up", 180.0, 60.0, 6.961),
+  ])
+
+  table_text = """
+    move  pointing   azimuth     turn  elevation  shaper  command s  ready s
+       1  none      180.0070  +0.0070    60.0000  ZVD-1       0.835    0.790
+       2  short     180.0000  -0.0070    60.0000  ZVD-1       0.835    0.790
+       3  long      180.0070  +0.0070    60.0000  ZV-2        0.835    0.790
+       4  up        180.0000  -0.0070    60.0000  ZV-2        0.835    0.790
+    """
+
+  expect_printed("plan in.json", file, table_text)
+}
+
+// It's ready at tick 6, and its exposure is 25 ticks.
+test "a trace runs to the exposure's close" with scenarios {
+  settings = Settings { tick_hz: 10, tolerance: 10.0, error_percent: 0, settle_s: 0 }
+  file = one_night(settings, [(1.0, 0.05, 0.7)], [], [("B", 180.02, 60.0, 2.41)])
+    .replace("268435456", "1296000")
+    .replace(`_s2": 1,`, `_s2": 1, "ramp_s": 0,`)
+
+  rows = """
+    tick,azimuth_count,elevation_count,error_arcsec
+    0,648000,216000,72.000000
+    1,648019,216000,65.059244
+    2,648039,216000,52.554287
+    3,648039,216000,39.659672
+    4,648039,216000,25.084815
+    5,648039,216000,14.327862
+    6,648055,216000,5.293841
+    7,648072,216000,0.195913
+    8,648072,216000,0.103945
+    9,648072,216000,0.020904
+    10,648072,216000,0.130411
+    11,648072,216000,0.184969
+    12,648072,216000,0.167727
+    13,648072,216000,0.089439
+    14,648072,216000,0.017192
+    15,648072,216000,0.110965
+    16,648072,216000,0.157946
+    17,648072,216000,0.143593
+    18,648072,216000,0.076953
+    19,648072,216000,0.014118
+    20,648072,216000,0.094416
+    21,648072,216000,0.134869
+    22,648072,216000,0.122929
+    23,648072,216000,0.066206
+    24,648072,216000,0.011573
+    25,648072,216000,0.080331
+    26,648072,216000,0.115162
+    27,648072,216000,0.105237
+    28,648072,216000,0.056956
+    29,648072,216000,0.009470
+    30,648072,216000,0.068346
+    31,648072,216000,0.098333
+    """
+
+  expect_printed("trace in.json 1", file, rows)
+}
+
+test "plan refuses a move that's too long with its exposure, and so does its trace" with scenarios {
+  file = one_night(
+    Settings { tick_hz: 1000, tolerance: 0.1, error_percent: 5 },
+    example_azimuth,
+    example_elevation,
+    [("dither", 180.01, 60.0, 1.0), ("deep", 180.0, 60.0, 4990.0)],
+  )
+
+  with_file(file, () => {
+    for command in ["plan in.json", "trace in.json 2", "trace in.json 2 --shaper none"] {
+      expect run_command(command) == refusal("move 2 needs more than 5,000,000 ticks to simulate")
+    }
+
+    expect run_command("trace in.json 1 --shaper none").exit_code == 0
+  })
+}
+
+fn expect_night(file: Str, tables: Str) { expect_printed("night in.json", file, tables) }
 
 test "night shows the best shaper's times, and what each shaper saves" with scenarios {
   file = one_night(
@@ -431,13 +534,7 @@ test "a night that misses less beats one that ends sooner" with scenarios {
 }
 
 test "an exposure is missed if two close modes add up after plan's last tick" with scenarios {
-  file = one_night(
-    Settings { tick_hz: 200, tolerance: 0.1, error_percent: 0, settle_s: 5 },
-    [(2.1, 0.002, 0.5), (2.12, 0.002, -0.5)],
-    example_elevation,
-    [("deep field", 180.007, 60.0, 40.0)],
-  )
-
+  file = close_modes([("deep field", 180.007, 60.0, 40.0)])
   tables = """
     move  pointing    start s  open s  close s
        1  deep field    0.000   0.790   40.790
@@ -625,12 +722,6 @@ test "every command refuses a weight_steps that's out of range" with scenarios {
     for command in ["plan in.json", "night in.json", "shapers in.json", "trace in.json 1"] {
       expect run_command(command) == refusal("weight_steps: must be 1 to 1000000")
     }
-  })
-}
-
-fn expect_printed(command: Str, file: Str, lines: Str) {
-  with_file(file, () => {
-    expect run_command(command) == CommandResult { stdout: "{lines}\n" }
   })
 }
 

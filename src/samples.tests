@@ -74,6 +74,12 @@ pub fn one_night(
   exposing(one_star(settings, (1 << 28, azimuth), (1 << 28, elevation), (180.0, 60.0)), pointings)
 }
 
+// Its azimuth's two modes cancel each other until after the wait, and then add up.
+pub fn close_modes(pointings: [(Str, F64, F64, F64)]) -> Text {
+  settings = Settings { tick_hz: 200, tolerance: 0.1, error_percent: 0, settle_s: 5 }
+  one_night(settings, [(2.1, 0.002, 0.5), (2.12, 0.002, -0.5)], example_elevation, pointings)
+}
+
 // Replaces a file's pointings. Each is a name, an azimuth, an elevation and an exposure.
 pub fn exposing(file: Str, pointings: [(Str, F64, F64, F64)]) -> Text {
   listed = pointings.map(((name, azimuth, elevation, seconds)) => {
