@@ -74,6 +74,20 @@ pub fn PlainAxis.error(self, band: PlainBand, tick: Int) -> F64 {
   worst * 1_296_000.0 / F64(@counts_per_turn)
 }
 
+// An exposure has to open by `deadline`, and the image is watched at least until `last_tick`.
+pub data PlainWatch { deadline: Int, last_tick: Int, exposure: Int }
+
+pub fn PlainWatch.end(self, open: Int) -> Int { max(@last_tick, open + @exposure) }
+
+// Tries every tick up to the deadline.
+pub fn PlainWatch.opening(self, errors: [F64], tolerance: F64) -> Int? {
+  for open in 0..=@deadline {
+    if errors[open..=@end(open)].all(error => error <= tolerance) { return open }
+  }
+
+  none
+}
+
 // A line of what `shapers` prints. Its weight is `weight / steps`.
 pub data PlainCopy { delay: Int, weight: Int, steps: Int }
 

@@ -180,6 +180,18 @@ pub proof fn keeps_to_plan(setup: Setup, number: Int, tick: Size) {
   }
 }
 
+// From the plan's ready time to the close of the pointing's exposure, the image is simulated at
+// every tick, and is within tolerance.
+pub proof fn steady_to_the_close(setup: Setup, number: Int, tick: Int) {
+  claim if moves(setup) returns planned
+      and Trace(setup, number, none) returns traced
+      and planned[number - 1].outcome is :planned(comparison)
+      and comparison.best.ready is some(ready)
+      and ready <= tick <= ready + setup.pointings[number - 1].exposure_ticks {
+    tick < traced.errors.size and traced.errors[tick] <= setup.tolerance_arcsec
+  }
+}
+
 // No trace of the night winds a cable past the file's limits.
 pub proof fn night_keeps_to_cables(setup: Setup, number: Int, shaper_name: Text?, tick: Size) {
   claim if Trace.in_night(setup, number, shaper_name) returns traced

@@ -1,8 +1,10 @@
 // These tests go from a file's text to its plan and traces, and check them against ./model.
 import csv
-import ./model { PlainAxis, PlainBand, PlainMode, PlainTravel, Row, blended, listed_copies }
+import ./model {
+  PlainAxis, PlainBand, PlainMode, PlainTravel, PlainWatch, Row, blended, listed_copies,
+}
 import ./night { Night, Survey, mount_before, stops }
-import ./plan { moves }
+import ./plan { Comparison, moves }
 import ./report { shaper_table }
 import ./samples { Settings, example_azimuth, in_steps, one_night, one_star, telescope }
 import ./setup { Axis, parse }
@@ -27,6 +29,7 @@ type Small = Int where 0 <= it <= 20
 type FewSteps = Int where 1 <= it <= 100
 type ModeSketches = List<ModeSketch> where it.size <= 2
 type Pointings = List<(Tenths, Tenths)> where 1 <= it.size <= 3
+type Exposures = [Small; 4]
 
 data ModeSketch { frequency: Small, damping: Small, coupling: Small }
 
@@ -112,6 +115,12 @@ fn Sketch.json(self) -> Text {
   if @weight_steps is some(steps) { in_steps("{steps}", file) } else { file }
 }
 
+fn expose(edit setup: Setup, exposures: Exposures) {
+  for at, edit pointing in setup.pointings {
+    pointing.exposure_ticks = exposures[at] * exposures[at] / 2
+  }
+}
+
 fn Sketch.sent(self, axis: AxisSketch, counts: List<Int>) -> PlainAxis {
   PlainAxis {
     counts,
@@ -137,8 +146,27 @@ fn expect_command(axis: AxisSketch, sent: PlainAxis, from: Int, to: Int, command
   }
 }
 
+// How long a move is watched, if its shapers have these trials.
+fn Sketch.watch(self, trials: [Trial], exposure: Int) -> PlainWatch {
+  longest = trials.map(trial => trial.command_end).max() else panic("`none` is always tried")
+  wait = (F64(@settle) / 5.0 * F64(@tick_hz())).round().to_int() else panic("it's a few seconds")
+
+  modes = @azimuth.plain_modes(0.0) + @elevation.plain_modes(0.0)
+  hertz = modes.map(mode => mode.hz * (1.0 - F64(@error_percent) / 100.0))
+  slowest = hertz.map(hz => (F64(@tick_hz()) / hz).ceil()).max() else 0.0
+  period = slowest.to_int() else panic("a period is under a second or two")
+  PlainWatch { deadline: longest + wait, last_tick: longest + wait + period, exposure }
+}
+
 // Checks one shaper's trace of a move between two pairs of angles, and what the plan says of it.
-fn Sketch.expect_trial(self, trial: Trial, rows: [Row], from: (Int, Int), to: (Int, Int)) {
+fn Sketch.expect_trial(
+  self,
+  trial: Trial,
+  rows: [Row],
+  watch: PlainWatch,
+  from: (Int, Int),
+  to: (Int, Int),
+) {
   azimuth = @sent(@azimuth, rows.map(row => row.azimuth_count))
   elevation = @sent(@elevation, rows.map(row => row.elevation_count))
   expect_command(@azimuth, azimuth, from.0, to.0, trial.command_end)
@@ -158,19 +186,21 @@ fn Sketch.expect_trial(self, trial: Trial, rows: [Row], from: (Int, Int), to: (I
     expect shown <= 1.001 * worst + 1e-5
   }
 
-  hertz = (azimuth.modes + elevation.modes).map(mode => mode.hz * band.low)
-  period = hertz.map(hz => (F64(@tick_hz()) / hz).ceil()).max() else 0.0
-  deadline = rows.size - 1 - (period.to_int() else panic("a period is under a second or two"))
-  steady = (rows.find_last_where(row => row.error_arcsec > @tolerance_arcsec()) else -1) + 1
-  expect trial.ready == if steady <= deadline { steady } else { none }
+  errors = rows.map(row => row.error_arcsec)
+  expect rows.size - 1 == watch.end(trial.ready else watch.deadline)
+  expect trial.ready == watch.opening(errors, @tolerance_arcsec())
 
-  leftover = rows[deadline..].map(row => row.error_arcsec).max() else panic("it has a last row")
+  leftover = errors[watch.deadline..].max() else panic("it has a last row")
   expect trial.leftover_arcsec.is_near(leftover, 1e-5)
 }
 
-test "any telescope's plan and traces agree with a plain model" (sketch: Sketch) {
+test "any telescope's plan and traces agree with a plain model" (
+  sketch: Sketch,
+  exposures: Exposures,
+) {
   set_time_limit(120s)
-  setup = parse(sketch.json())
+  var setup = parse(sketch.json())
+  expose(edit setup, exposures)
   planned = moves(setup)
   var from = (Int(sketch.azimuth.start), Int(sketch.elevation.start))
   for at, (bearing, elevation) in sketch.targets() {
@@ -183,9 +213,10 @@ test "any telescope's plan and traces agree with a plain model" (sketch: Sketch)
         == 1 + 4 * max(sketch.azimuth.modes.size, sketch.elevation.modes.size)
 
       to = (azimuth, elevation)
-      sketch.expect_trial(comparison.best, traced_rows(setup, at + 1, none), from, to)
+      watch = sketch.watch(comparison.trials, setup.pointings[at].exposure_ticks)
+      sketch.expect_trial(comparison.best, traced_rows(setup, at + 1, none), watch, from, to)
       for trial in comparison.trials {
-        sketch.expect_trial(trial, traced_rows(setup, at + 1, trial.design.name()), from, to)
+        sketch.expect_trial(trial, traced_rows(setup, at + 1, trial.design.name()), watch, from, to)
       }
 
       from = to
@@ -240,10 +271,12 @@ fn plain_axis(axis: Axis, counts: List<Int>) -> PlainAxis {
   }
 }
 
-fn best_trial(setup: Setup) -> Trial {
+fn first_move(setup: Setup) -> Comparison {
   :planned(comparison) = moves(setup)[0].outcome else panic("it's in reach")
-  comparison.best
+  comparison
 }
+
+fn best_trial(setup: Setup) -> Trial { first_move(setup).best }
 
 // The first move's worst error in the half second from `start`, if every frequency is really
 // multiplied by `scale`.
@@ -304,6 +337,35 @@ test "it's ready once that ringing has died away" {
   expect best.ready is some(tick) and 27_937 <= tick <= 28_102
 }
 
+data Beat { gap: Small, error: Small, shaper: Small, seconds: Small, real: (Small, Small) }
+
+// Two close modes that cancel at first, which the sketches above almost never have. The tolerance
+// is just above what one shaper has left at the deadline, before the modes add up. Each is really
+// at a frequency that's drawn from its band.
+test "no shaper that's called ready lets two close modes spoil the exposure" (beat: Beat) {
+  set_time_limit(120s)
+  modes: List<(F64, F64, F64)> = [(2.1, 0.002, 0.5), (2.11 + F64(beat.gap) / 500.0, 0.002, -0.5)]
+  settings = Settings { tick_hz: 25, tolerance: 1.0, error_percent: 0, settle_s: 1 }
+  var setup = parse(one_night(settings, modes, [], [("star", 180.01, 60.0, 0.0)]))
+  setup.frequency_error = F64(beat.error) / 10_000.0
+  setup.tolerance_arcsec = 1.1 * first_move(setup).trials[beat.shaper % 9].leftover_arcsec
+  setup.pointings[0].exposure_ticks = 25 * beat.seconds
+
+  for trial in first_move(setup).trials {
+    ready = trial.ready else continue
+    close = ready + 25 * beat.seconds
+    var sent = Sent {}
+    sent.add(traced_rows(setup, 1, trial.design.name()), max(close, trial.command_end) + 1)
+
+    var real = plain_axis(setup.azimuth, sent.azimuth)
+    real.modes[0].hz *= 1.0 + setup.frequency_error * F64(beat.real.0 - 10) / 10.0
+    real.modes[1].hz *= 1.0 + setup.frequency_error * F64(beat.real.1 - 10) / 10.0
+    for tick in ready..=close {
+      expect real.error(PlainBand { low: 1.0, high: 1.0 }, tick) <= 1.02 * setup.tolerance_arcsec
+    }
+  }
+}
+
 // The rest are nights, whose plain model is one long command.
 
 // The counts that each axis is sent, from the night's start.
@@ -332,16 +394,6 @@ fn Sent.expect_error(self, setup: Setup, tick: Int, shown: F64) {
   expect shown <= 1.001 * worst + 1e-5
 }
 
-// Tries every tick up to the deadline.
-fn plain_opening(errors: [F64], tolerance: F64, slew: Slew, exposure: Int) -> Int? {
-  for open in 0..=slew.deadline {
-    watched = errors[open..=max(slew.last_tick, open + exposure)]
-    if watched.all(error => error <= tolerance) { return open }
-  }
-
-  none
-}
-
 // Works out one shaper's times from `plan`'s moves, and checks the errors that decide them.
 fn expect_night(setup: Setup, night: Night, shaper_at: Int) {
   (tried, tolerance) = (candidates(setup), setup.tolerance_arcsec)
@@ -358,7 +410,8 @@ fn expect_night(setup: Setup, night: Night, shaper_at: Int) {
     (slew, exposure) = (Slew(setup, leg, tried), setup.pointings[at].exposure_ticks)
     (start, command_end) = (sent.azimuth.size, slew.command_end(candidate))
     var free = max(slew.deadline, command_end + 1), decisive = Set.of([0, command_end])
-    if plain_opening(errors, tolerance, slew, exposure) is some(open) {
+    watch = PlainWatch { deadline: slew.deadline, last_tick: slew.last_tick, exposure }
+    if watch.opening(errors, tolerance) is some(open) {
       expect night.slots[at] == :exposed(start, start + open, start + open + exposure)
       free = max(open + exposure, command_end + 1)
       decisive.extend([max(open - 1, 0), open, open + exposure])
@@ -386,8 +439,6 @@ fn expect_night(setup: Setup, night: Night, shaper_at: Int) {
   expect night.end == sent.azimuth.size
 }
 
-type Exposures = [Small; 4]
-
 test "any telescope's night agrees with a plain model" (
   sketch: Sketch,
   exposures: Exposures,
@@ -398,9 +449,7 @@ test "any telescope's night agrees with a plain model" (
   // It ends by looking at its first pointing again.
   var setup = parse(sketch.json())
   setup.pointings.push(setup.pointings[0])
-  for at, edit pointing in setup.pointings {
-    pointing.exposure_ticks = exposures[at] * exposures[at] / 2
-  }
+  expose(edit setup, exposures)
 
   survey = Survey(setup, none)
   best = survey.nights[survey.shown_at]
