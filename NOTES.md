@@ -9,9 +9,9 @@
    position to a whole count. That adds less than 1 count a tick to the speed, and less than 2 counts
    a tick squared to the acceleration.
 6. From the ready time on, no frequencies in the band take the image more than 2% over the
-   tolerance, at any tick of the simulation.
+   tolerance, at any tick of the simulation, which runs at least to the close of the exposure.
 7. No ready time is later than the worst frequencies in the band need, and "not ready" is said only
-   if some of them really aren't.
+   if no one ready time suits them all.
 8. No shaper that was tried is ready sooner than the one that's reported.
 9. While an exposure is open, no frequencies in the band take the image more than 2% over the
    tolerance, counting every earlier move of the night.
@@ -22,6 +22,7 @@
 13. No weight is a whole step or more from what it is without `weight_steps`.
 14. `weight_steps` changes no answer for a file that doesn't have it.
 15. No exposure is given less time than it asks for, to nine decimals, or a whole tick more.
+16. A pointing with no exposure is planned by its move alone, to the move's last tick.
 
 ## Other rules
 - When both ways are exactly half a turn, the azimuth goes toward the middle of its travel, and
@@ -42,7 +43,12 @@
   `plan`, `--all`, "arcsec left" and `trace` all go by the same errors, those of the worst mix.
 - With a frequency error above 0, every command refuses a `damping_ratio` under 0.001.
 - All of a move's shapers share one deadline: `max_settle_s` after the longest command ends, which a
-  slow mode stretches however faint it is. The simulation runs a period of the slowest mode past it.
+  slow mode stretches however faint it is. The move's last tick is a period of the slowest mode later.
+- A shaper's simulation ends at the move's last tick or at the exposure's close, inclusive, whichever
+  is later. The exposure opens at the ready tick, or at the deadline if the shaper isn't ready.
+  "Arcsec left" is the largest error from the deadline to that end, and `trace` runs to it.
+- The band is covered as far as the latest close, so within the 2%, an exposure can change a move's
+  errors, and with them its ready time.
 - A tick costs no more to simulate once the ringing has died away.
 - A move can be ready before its command ends, if what's left of it is within tolerance.
 - Of shapers that are ready at the same tick, the one for fewer modes wins, and then the quicker kind.
@@ -53,7 +59,8 @@
 - Other times and delays are rounded to the nearest tick. A ramp takes at least one tick. Times are
   shown rounded up to a millisecond.
 - A field that the program doesn't know is refused, so that a misspelling can't pass for a default.
-- A move has at most 5,000,000 ticks. If any has more, `plan` names it and prints no table.
+- A move's last tick is at most 5,000,000, and so is its deadline plus its exposure. If any is over,
+  `plan` names the first such move and prints no table. `trace` refuses only that move.
 
 ## Other rules of `weight_steps`
 - It's a whole number from 1 to 1,000,000, written as `tick_hz` is. So `64.0` is refused, as is `null`.
@@ -70,7 +77,7 @@
 - It has `plan`'s routes, commands and deadlines, and starts at rest. Ringing carries over from all
   earlier moves, and each mode keeps one real frequency all night.
 - An exposure opens at its move's first tick from which, if no move followed, the image would stay
-  within tolerance both to `plan`'s last tick and to the close, inclusive. If that's not by the
+  within tolerance both to the move's last tick and to the close, inclusive. If that's not by the
   deadline, it's missed, even if it's 0 s long.
 - The telescope is free at the close, or at the deadline after a miss, but never sooner than one tick
   after the command ends, even one that moves nothing. The next move starts then, and the night ends
@@ -81,6 +88,5 @@
 - The time saved is the difference of the two printed ends, or a dash if either shaper missed any.
 - `night` and `trace --night` go by the same errors. They cover the band for the whole night, so
   within the 2%, even the first move's can differ from `plan`'s, or change as pointings are added.
-- Both refuse the whole file if a move is too long for `plan`, or if its deadline plus its exposure
-  is over 5,000,000 ticks, and name the first such move. The night itself has no limit, and only one
-  move's ticks are held in memory for each shaper.
+- Both refuse the whole file if a move is too long for `plan`, and name the first such move. The night
+  itself has no limit, and only one move's ticks are held in memory for each shaper.

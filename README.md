@@ -20,6 +20,10 @@ and say which to load.
 Times run from the start of each move. The shapers are ZV, ZVD, EI and ZVDD, from the quickest to
 the most forgiving, and `-2` means that it cancels each axis's two strongest modes.
 
+A shaper is ready once the image would stay within tolerance, both to the move's last tick and to the
+close of an exposure that opens then. It has to be ready by the deadline, which is `max_settle_s`
+after the longest shaper's command ends. The move's last tick is a period of the slowest mode later.
+
     tmp/main plan examples/night.json --all             # the losers too: unshaped, move 2 takes 20.5 s
     tmp/main shapers examples/night.json                # each shaper's delays in ticks, and its weights
     tmp/main trace examples/night.json 2                # move 2's counts and error at each tick, as CSV
@@ -55,9 +59,9 @@ Times run from the night's start. The first table is the best shaper's, which mi
 exposures and then ends soonest. It heads the second table, where the time saved is against `none`,
 or a dash if either missed anything.
 
-An exposure opens once the image would stay within tolerance, both to its close and to the end of
-`plan`'s simulation. If that's not by `plan`'s deadline, it's missed. The next move starts at the
-close, or at the deadline after a miss, and at least a tick after the command ends.
+An exposure opens by `plan`'s rule for being ready, but counting the earlier moves' ringing. If that's
+not by the deadline, it's missed. The next move starts at the close, or at the deadline after a miss,
+and at least a tick after the command ends.
 
     tmp/main night examples/night.json --shaper ZVD-2  # that shaper's times, in place of the best's
     tmp/main trace examples/night.json 2 --night       # move 2 as it runs in the night, until it's free
@@ -115,21 +119,23 @@ It's JSON, as in [examples/night.json](examples/night.json). Fields with no defa
 | `frequency_hz`, `damping_ratio` | the natural frequency, and damping (2% is 0.02). With a frequency error, the damping must be at least 0.001 | |
 | `coupling` | how much of the mode's deflection shows in the image | 1 |
 
-One move's simulation can have up to 5,000,000 ticks, which is 83 minutes at 1 kHz. For `night` and
-`trace --night`, its deadline and its exposure together have that limit too. A night has no limit.
+One move's simulation can have up to 5,000,000 ticks, which is 83 minutes at 1 kHz. Its deadline and
+its exposure together have that limit too. A night has no limit.
 
 ## How far to trust a ready time
 
 Each mode's real frequency may be anywhere in its error band, edges included, independently of the
 others. For every such mix:
 
-- From a shaper's ready time to the simulation's last tick, the image is at most 2% over the
-  tolerance.
+- From a shaper's ready time to the exposure's close, or to the move's last tick if that's later, the
+  image is at most 2% over the tolerance. That's from rest, so for moves that follow each other, go
+  by `night`.
 - A ready time is never later than the worst mix needs to stay within the tolerance itself, and "not
-  ready" is said only if some mix really isn't.
+  ready" is said only if no one ready time suits every mix.
 
 `plan`, `--all`, "arcsec left" and `trace` all go by the same errors. Each is one that some mix
-really gives, and the worst mix adds at most 2% of it, or of the tolerance if that's larger.
+really gives, and the worst mix adds at most 2% of it, or of the tolerance if that's larger. A longer
+exposure may call for other frequencies, so it can move a ready time a little, within those rules.
 
 The same goes for a night, in which each mode keeps one frequency throughout. Counting every earlier
 move, an open exposure is at most 2% over the tolerance, and none opens later than the worst mix
@@ -147,9 +153,9 @@ once, by a separate simulation:
   moves, by up to about 10%. At 100 Hz, it didn't.
 - Two close modes can cancel each other at first, and add up later. Give the example's azimuth modes
   at 2.1 and 2.12 Hz, with 0.2% damping and couplings of 0.5 and -0.5. At 200 Hz, with no frequency
-  error and a wait of 5 s, a 0.007° move is called ready at 0.79 s, and later rings at 1.5 times the
-  tolerance. With the default wait of 30 s, another shaper is chosen. `night` sees this,
-  since it watches each exposure to its close.
+  error and a wait of 5 s, a 0.007° move with no `exposure_s` is called ready at 0.79 s, and later
+  rings at 1.5 times the tolerance. With a 30 s exposure, or the default wait of 30 s, another shaper
+  is chosen. So give each pointing its exposure.
 
 ## How long planning takes
 
@@ -205,16 +211,21 @@ ready or opening an exposure is proved of the simulation, and not of the telesco
   than the best one.
 - A move's deadline is `max_settle_s` after its longest command ends, and it's simulated at least
   that far.
-- A move is ready at the first tick from which the error stays within tolerance to the simulation's
-  end. A shaper is called not ready only if there's no such tick by the deadline.
-- `trace` gives the same move as `plan`, under the shaper that's named or else the best one. The best
-  one's trace keeps to the plan's command end and ready time.
+- A move is ready at the first tick from which the error stays within tolerance, both to the move's
+  last tick and to the close of its pointing's exposure. A shaper is called not ready only if there's
+  no such tick by the deadline. With no exposure, nothing past the move's last tick is simulated.
+- `trace` gives the same move as `plan`, under the shaper that's named or else the best one. It ends at
+  the later of those two ticks, and if the shaper isn't ready, the exposure opens at the deadline.
+- The best shaper's trace keeps to the plan's command end, and is within tolerance at every tick from
+  the plan's ready time to the close.
+- An exposure gets no less time than it asks for, and not a whole tick more. That's so in a night too.
+  Taking `exposure_s` to nine decimals is only tested.
 
 **Nights**
 
 - A night has `plan`'s routes, commands and deadlines, so its counts are within the cable limits too.
 - An exposure opens at the first tick from which the error stays within tolerance, both to the close
-  and to the end of `plan`'s simulation. It's missed only if there's no such tick by the deadline.
+  and to the move's last tick. It's missed only if there's no such tick by the deadline.
 - The next move starts as soon as the telescope is free. That's at the close, or at the deadline
   after a miss, but at least a tick after the command ends.
 - Every shaper's night is run. None misses fewer than the best, or as few and ends sooner. Counting
@@ -228,10 +239,11 @@ That the rest are tried from the simplest up is only tested.
 **Refusals**
 
 - No file is accepted that has both a frequency error and a damping ratio under 0.001.
-- A move is refused as too long only if it needs about 5,000,000 ticks or more. That includes the
+- A move is too long by itself only if it needs about 5,000,000 ticks or more. That includes the
   wait, and then one period of the slowest mode. Working out that period is only tested.
-- Once the file is read, a night is refused for just three things: a move that `plan` would refuse,
-  a move whose deadline and exposure come to over 5,000,000 ticks, or an unknown shaper's name.
+- It's too long with its exposure if that and its deadline come to over 5,000,000 ticks.
+- Once the file is read, a night is refused for just two things: a move that's too long in either
+  way, or an unknown shaper's name.
 
 ## What's only tested
 
@@ -239,17 +251,19 @@ That the rest are tried from the simplest up is only tested.
   and on generated telescopes whose axes differ, with a plain model of the whole plan.
 - Both promises about the band. The errors are compared with a plain sweep of it, on those telescopes
   and on generated sudden jumps, with bands up to ±99.9% and modes that cancel each other.
+- That an exposure is steady when two close modes cancel at first. On generated telescopes, each tick
+  of it is compared with a plain simulation at frequencies drawn from the band.
 - That ringing carries over from move to move in a night, and the promises about a night's band. Its
   errors are compared with a plain sweep of the whole night as one long command, on generated
   telescopes and on 100 nods of a lightly damped mode.
-- The period of the slowest mode, which is how far the simulation runs past the deadline.
+- The period of the slowest mode, which is how far the move's last tick is past the deadline.
 - That the shapers cancel ringing, and which modes they choose.
 - That `shapers` lists what's run. On generated telescopes, with and without `weight_steps`, each
   trace is compared with a plain sum of the copies that it prints.
 - Which copy gets a step in a tie.
 - That a long move reaches the speed and acceleration limits, and that a command ends when its last
   copy does, and no later.
-- Which way half a turn goes, and which shaper is shown if none is ready.
+- Which way half a turn goes, the "arcsec left", and which shaper is shown if none is ready.
 - Reading the file, printing the results, the time saved, and the exit code.
 - That `plan` and `trace` stay quick when many modes give a shaper thousands of copies, and that a
   tick costs no more once the ringing has died away.

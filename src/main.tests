@@ -138,12 +138,23 @@ test "every command refuses an exposure that's negative or too long" with scenar
   })
 }
 
-test "an exposure changes no plan, list of shapers or plain trace" with scenarios {
+test "an exposure changes no list of shapers, and no other move's trace" with scenarios {
   with_file("", () => {
-    for command in ["plan - --all", "shapers -", "trace - 2"] {
+    for command in ["shapers -", "trace - 1"] {
       unexposed = run_command(command, input: second_exposed_for("0"))
       expect unexposed.exit_code == 0
       expect run_command(command, input: second_exposed_for("50000")) == unexposed
+    }
+  })
+}
+
+// Move 2 is watched to 13.4 s anyway, and its deadline is at 12.89 s.
+test "an exposure that's over by the slew's last tick changes no plan or trace" with scenarios {
+  with_file("", () => {
+    for command in ["plan - --all", "trace - 2"] {
+      unexposed = run_command(command, input: second_exposed_for("0"))
+      expect unexposed.exit_code == 0
+      expect run_command(command, input: second_exposed_for("0.51")) == unexposed
     }
   })
 }
@@ -533,7 +544,7 @@ test "a night that misses less beats one that ends sooner" with scenarios {
   expect_night(impatient([("M31", 183.0, 61.0, 20.0), ("M33", 185.0, 58.0, 20.0)]), tables)
 }
 
-test "an exposure is missed if two close modes add up after plan's last tick" with scenarios {
+test "an exposure is missed if two close modes add up after the slew's last tick" with scenarios {
   file = close_modes([("deep field", 180.007, 60.0, 40.0)])
   tables = """
     move  pointing    start s  open s  close s

@@ -3,7 +3,8 @@ import parallel
 import ./motion { TooLong }
 import ./route { AxisName, Leg, is_allowed, legs }
 import ./setup { Setup }
-import ./slew { Candidate, Slew, Trial, candidates }
+import ./slew { Candidate, Slew, candidates }
+import ./visit { Trial, Visit }
 
 // Every shaper's result on one move, and the winner with its place among them.
 pub type Comparison {
@@ -47,12 +48,12 @@ fn Comparison.of(take trials: List<Trial>) -> Comparison {
   Comparison { best: trials[best], best_at: best, trials }
 }
 
-pub fn compare(setup: Setup, slew: Slew, tried: [Candidate]) -> Comparison {
+pub fn compare(setup: Setup, visit: Visit, tried: [Candidate]) -> Comparison {
   require not tried.is_empty()
 
-  claim identical(result.trials, tried.map(candidate => slew.trial(setup, candidate)))
+  claim identical(result.trials, tried.map(candidate => visit.trial(setup, candidate)))
 
-  Comparison.of(parallel.map(tried, candidate => slew.trial(setup, candidate)))
+  Comparison.of(parallel.map(tried, candidate => visit.trial(setup, candidate)))
 }
 
 pub type Outcome = out_of_reach(AxisName) | planned(Comparison)
@@ -65,21 +66,21 @@ pub fn Move.is_ready(self) -> Bool {
   @outcome is :planned(comparison) and comparison.best.ready is not none
 }
 
-fn outcome_of(setup: Setup, leg: Leg, tried: [Candidate]) -> Outcome {
+fn outcome_of(setup: Setup, leg: Leg, exposure: Size, tried: [Candidate]) -> Outcome {
   require is_allowed(setup, leg.from), is_allowed(setup, leg.to), not tried.is_empty()
 
   claim if leg.blocked_by is some(axis) {
     succeeds and result is :out_of_reach(named) and named == axis
-  } else if Slew(setup, leg, tried) returns slew {
+  } else if Slew(setup, leg, tried) returns slew and Visit(slew, exposure) returns visit {
     succeeds
       and result is :planned(comparison)
-      and identical(comparison, compare(setup, slew, tried))
+      and identical(comparison, compare(setup, visit, tried))
   } else {
     fails
   }
 
   if leg.blocked_by is some(axis) { return :out_of_reach(axis) }
-  :planned(compare(setup, Slew(setup, leg, tried), tried))
+  :planned(compare(setup, Visit(Slew(setup, leg, tried), exposure), tried))
 }
 
 pub fn moves(setup: Setup) -> List<Move> {
@@ -88,21 +89,32 @@ pub fn moves(setup: Setup) -> List<Move> {
       move.number == at + 1
         and move.name == setup.pointings[at].name
         and move.leg == legs(setup)[at]
-        and identical(move.outcome, outcome_of(setup, move.leg, candidates(setup)))
+        and identical(
+          move.outcome,
+          outcome_of(setup, move.leg, setup.pointings[at].exposure_ticks, candidates(setup)),
+        )
     }
   }
 
   // It only gives up on a move that's too long to simulate, and names that one.
   claim if fails MoveTooLong { number } {
     1 <= number <= setup.pointings.size
-      and outcome_of(setup, legs(setup)[number - 1], candidates(setup)) fails TooLong {}
+      and outcome_of(
+        setup,
+        legs(setup)[number - 1],
+        setup.pointings[number - 1].exposure_ticks,
+        candidates(setup),
+      ) fails TooLong {}
   }
 
   tried = candidates(setup)
   var planned = List<Move>()
   for at, leg in legs(setup) {
-    number = at + 1
-    outcome = outcome_of(setup, leg, tried) catch TooLong(_) { fail MoveTooLong { number } }
+    (number, exposure) = (at + 1, setup.pointings[at].exposure_ticks)
+    outcome = outcome_of(setup, leg, exposure, tried) catch TooLong(_) {
+      fail MoveTooLong { number }
+    }
+
     planned.push(Move { number, name: setup.pointings[at].name, leg, outcome })
   }
 

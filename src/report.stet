@@ -4,8 +4,9 @@ import ./night { Night, Slot, Survey }
 import ./plan { Comparison, Move }
 import ./route { AxisName, Leg }
 import ./setup { Setup }
-import ./slew { Candidate, Trial }
+import ./slew { Candidate }
 import ./travel { Degrees }
+import ./visit { Trial }
 
 // A row for each move. With `shows_all`, each is followed by the shapers that lost.
 pub fn plan_table(moves: [Move], tick_hz: Int, shows_all: Bool) -> Text {

@@ -58,7 +58,7 @@ pub fn named(tried: [Candidate], name: Str) -> Candidate {
   }
 }
 
-// The image has to be steady by `deadline`. The simulation goes on to `last_tick`, a whole period
+// The image has to be steady by `deadline`. It's watched at least to `last_tick`, a whole period
 // later, so that ringing can't pass for steady because it happens to end near a zero crossing.
 pub type Slew {
   pub readonly azimuth: Motion,
@@ -148,12 +148,13 @@ fn slowest_period(setup: Setup) -> Size {
   ticks.ceil().to_int(0, max_ticks) else fail TooLong {}
 }
 
-// How far the image may be from its target at each tick, in arcseconds.
-pub fn Slew.errors(self, setup: Setup, candidate: Candidate) -> List<F64> {
-  claim result.size == @last_tick + 1
+// How far the image may be from its target at each tick up to `end`, in arcseconds, if the move
+// starts at rest.
+pub fn Slew.errors(self, setup: Setup, candidate: Candidate, end: Size) -> List<F64> {
+  claim result.size == end + 1
 
-  azimuth = axis_errors(setup, setup.azimuth, @azimuth, candidate.azimuth, @last_tick)
-  elevation = axis_errors(setup, setup.elevation, @elevation, candidate.elevation, @last_tick)
+  azimuth = axis_errors(setup, setup.azimuth, @azimuth, candidate.azimuth, end)
+  elevation = axis_errors(setup, setup.elevation, @elevation, candidate.elevation, end)
   image_errors(setup, azimuth, elevation)
 }
 
@@ -195,33 +196,4 @@ pub fn steady_from(errors: [F64], tolerance: F64) -> Size {
   var from: Size = errors.size
   while from > 0 and errors[from - 1] <= tolerance { from -= 1 }
   from
-}
-
-// How one candidate did. `leftover_arcsec` is the largest error from the deadline on.
-pub data Trial { design: Design, command_end: Int, ready: Size?, leftover_arcsec: F64 }
-
-pub fn Slew.trial(self, setup: Setup, candidate: Candidate) -> Trial {
-  spec simulated = @errors(setup, candidate)
-  claim result.design == candidate.design
-  claim result.command_end == @command_end(candidate)
-
-  // The ready tick is the earliest that the image stays within tolerance from, up to the deadline.
-  claim if result.ready is some(tick) {
-    tick <= @deadline and stays_within(simulated, setup.tolerance_arcsec, tick)
-  }
-
-  claim every tick in 0..=@deadline {
-    if stays_within(simulated, setup.tolerance_arcsec, tick) {
-      result.ready is some(ready) and ready <= tick
-    }
-  }
-
-  errors = @errors(setup, candidate)
-  steady = steady_from(errors, setup.tolerance_arcsec)
-  Trial {
-    design: candidate.design,
-    command_end: @command_end(candidate),
-    ready: if steady <= @deadline { steady } else { none },
-    leftover_arcsec: errors[@deadline..].max() else panic("the deadline is simulated"),
-  }
 }

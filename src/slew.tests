@@ -1,13 +1,14 @@
 import ./route { legs }
 import ./samples { lopsided, telescope }
 import ./setup { parse }
+import ./visit { Trial, Visit }
 
 // Tries every shaper on the file's first move.
 fn trials(file: Str) -> List<Trial> {
   setup = parse(file) catch _ { panic("the sample is valid") }
   tried = candidates(setup)
-  slew = Slew(setup, legs(setup)[0], tried)
-  tried.map(candidate => slew.trial(setup, candidate))
+  visit = Visit(Slew(setup, legs(setup)[0], tried), 0)
+  tried.map(candidate => visit.trial(setup, candidate))
 }
 
 fn one_move() -> Text { telescope([("star", 250.0, 48.0)]) }
@@ -40,7 +41,7 @@ test "undamped ringing is never ready, wherever in its swing the deadline falls"
 test "the two axes' errors add as a distance" {
   setup = parse(telescope([("star", 263.0, 49.0)]))
   slew = Slew(setup, legs(setup)[0], candidates(setup))
-  expect slew.errors(setup, candidates(setup)[0])[0] == 5.0 * 3600.0
+  expect slew.errors(setup, candidates(setup)[0], slew.last_tick)[0] == 5.0 * 3600.0
 }
 
 test "the simulation covers the longest command, the wait, and the slowest period" {
@@ -53,7 +54,7 @@ test "each axis's counts are turned into arcseconds by its own encoder" {
   (azimuth, elevation, degrees) = each((263.0, 45.0, 3.0), (260.0, 49.0, 4.0), (263.0, 49.0, 5.0))
   setup = parse(lopsided([("star", azimuth, elevation)]))
   slew = Slew(setup, legs(setup)[0], candidates(setup))
-  expect slew.errors(setup, candidates(setup)[0])[0] == degrees * 3600.0
+  expect slew.errors(setup, candidates(setup)[0], slew.last_tick)[0] == degrees * 3600.0
 }
 
 // ZV adds half a period: 24 ticks on the azimuth, and 40 and then 15 on the elevation.

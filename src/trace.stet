@@ -7,6 +7,7 @@ import ./route { Leg, legs }
 import ./setup { Setup }
 import ./slew { Candidate, Slew, candidates, named, stays_within }
 import ./travel { turn }
+import ./visit { Visit }
 
 // What was asked for doesn't exist.
 pub data NoTrace { reason: Text }
@@ -39,35 +40,42 @@ pub fn Trace.new(setup: Setup, number: Int, shaper_name: Text?) -> Trace {
   claim if succeeds { 1 <= number <= setup.pointings.size }
   claim if succeeds {
     (leg, tried) = (legs(setup)[number - 1], candidates(setup))
+    visit = Visit(Slew(setup, leg, tried), setup.pointings[number - 1].exposure_ticks)
     leg.blocked_by is none
       and result.slew == Slew(setup, leg, tried)
       and tried.has(result.candidate)
       and result.azimuth == result.slew.azimuth.command(result.candidate.azimuth)
       and result.elevation == result.slew.elevation.command(result.candidate.elevation)
-      and identical(result.errors, result.slew.errors(setup, result.candidate))
+      and identical(result.errors, visit.rehearse(setup, result.candidate).errors)
       and match shaper_name {
         some(name) => result.candidate == named(tried, name)
-        none => result.candidate == tried[compare(setup, result.slew, tried).best_at]
+        none => result.candidate == tried[compare(setup, visit, tried).best_at]
       }
   }
 
-  // Any move that can be simulated is traced, under any shaper that was tried.
+  // Any move in reach is traced, under any shaper that was tried, unless it's too long by itself or
+  // with its exposure.
   claim if 1 <= number <= setup.pointings.size {
     (leg, tried) = (legs(setup)[number - 1], candidates(setup))
     is_tried = shaper_name is not some(name) or named(tried, name) succeeds
-    if leg.blocked_by is none and Slew(setup, leg, tried) succeeds and is_tried { succeeds }
+    succeeds
+      == (leg.blocked_by is none
+        and Slew(setup, leg, tried) returns slew
+        and slew.deadline + setup.pointings[number - 1].exposure_ticks <= 5_000_000
+        and is_tried)
   }
 
   leg = leg_of(setup, number)
   tried = candidates(setup)
-  slew = Slew(setup, leg, tried) catch TooLong(_) { fail MoveTooLong { number } }
+  exposure = setup.pointings[number - 1].exposure_ticks
+  visit = Visit(Slew(setup, leg, tried), exposure) catch TooLong(_) { fail MoveTooLong { number } }
   candidate = if shaper_name is some(name) {
     named(tried, name)
   } else {
-    tried[compare(setup, slew, tried).best_at]
+    tried[compare(setup, visit, tried).best_at]
   }
 
-  Trace.of(slew, candidate, slew.errors(setup, candidate))
+  Trace.of(visit.slew, candidate, visit.rehearse(setup, candidate).errors)
 }
 
 // Simulates move `number` as it runs in the night, until the telescope is free. It's under the

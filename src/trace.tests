@@ -8,7 +8,7 @@ import ./plan { Comparison, moves }
 import ./report { shaper_table }
 import ./samples { Settings, example_azimuth, in_steps, one_night, one_star, telescope }
 import ./setup { Axis, parse }
-import ./slew { Trial }
+import ./visit { Trial }
 
 fn printed_rows(traced: Trace) -> List<Row> {
   var printed = List<u8>()

@@ -1,11 +1,12 @@
-// One move of a night and its exposure, on a telescope that may still be ringing from earlier ones.
+// One move and its exposure. `plan` tries it from rest, and a night runs it on a telescope that may
+// still be ringing from earlier ones.
 import ./motion { Motion, TooLong, max_ticks }
 import ./setup { Setup }
-import ./shaper { Shaper }
+import ./shaper { Design, Shaper }
 import ./slew { Candidate, Slew, image_errors, offsets, steady_from }
 import ./structure { Ringing }
 
-// A move as `plan` has it, and how many ticks its exposure lasts.
+// A move, and how many ticks its exposure lasts.
 pub type Visit { pub readonly slew: Slew, pub readonly exposure: Size }
 
 pub fn Visit.new(take slew: Slew, exposure: Size) -> Visit {
@@ -16,11 +17,11 @@ pub fn Visit.new(take slew: Slew, exposure: Size) -> Visit {
   Visit { slew, exposure }
 }
 
-// The last tick that's simulated. Even with no exposure, the telescope may only be free a tick
-// after the deadline.
+// The last tick that a night simulates. Even with no exposure, the telescope may only be free a
+// tick after the deadline.
 pub fn Visit.horizon(self) -> Size { max(@slew.last_tick, @slew.deadline + max(@exposure, 1)) }
 
-// Whether the image stays within tolerance from `open`, both to `plan`'s last tick and to the
+// Whether the image stays within tolerance from `open`, both to the slew's last tick and to the
 // close.
 pub spec fn Visit.may_open(self, errors: [F64], tolerance: F64, open: Int) -> Bool {
   every tick in open..=max(@slew.last_tick, open + @exposure) {
@@ -43,6 +44,66 @@ fn Visit.opening(self, errors: [F64], tolerance: F64) -> Size? {
 
   // If the image strays after the last tick, opening later would only take in more of that.
   if errors[open..=open + @exposure].all(error => error <= tolerance) { open } else { none }
+}
+
+// The errors from rest, far enough for an exposure that opens at the deadline. The frequencies that
+// cover the band depend on how far that is, so they can't be chosen for the move alone and run on.
+fn Visit.errors_from_rest(self, setup: Setup, candidate: Candidate) -> List<F64> {
+  @slew.errors(setup, candidate, @watched_to(@slew.deadline))
+}
+
+fn Visit.watched_to(self, open: Size) -> Size { max(@slew.last_tick, open + @exposure) }
+
+// A candidate's simulation from rest, as far as it's watched.
+pub data Rehearsal { errors: List<F64>, ready: Size? }
+
+pub fn Visit.rehearse(self, setup: Setup, candidate: Candidate) -> Rehearsal {
+  spec simulated = @errors_from_rest(setup, candidate)
+
+  // It's ready at the first tick that the exposure may open, if there's one by the deadline.
+  claim if result.ready is some(tick) {
+    tick <= @slew.deadline and @may_open(simulated, setup.tolerance_arcsec, tick)
+  }
+
+  claim every tick in 0..=@slew.deadline {
+    if @may_open(simulated, setup.tolerance_arcsec, tick) {
+      result.ready is some(ready) and ready <= tick
+    }
+  }
+
+  // If it's never ready, the close is that of an exposure that opens at the deadline.
+  claim {
+    end = max(@slew.last_tick, (result.ready else @slew.deadline) + @exposure)
+    result.errors.size == end + 1 and identical(result.errors[..], simulated[..=end])
+  }
+
+  // With no exposure, it's the move's own simulation, at the move's own frequencies.
+  claim if @exposure == 0 {
+    identical(result.errors, @slew.errors(setup, candidate, @slew.last_tick))
+  }
+
+  var errors = @errors_from_rest(setup, candidate)
+  ready = @opening(errors, setup.tolerance_arcsec)
+  errors.truncate(@watched_to(ready else @slew.deadline) + 1)
+  Rehearsal { errors, ready }
+}
+
+// How one candidate did. `leftover_arcsec` is the largest error from the deadline on.
+pub data Trial { design: Design, command_end: Int, ready: Size?, leftover_arcsec: F64 }
+
+pub fn Visit.trial(self, setup: Setup, candidate: Candidate) -> Trial {
+  claim result.design == candidate.design
+  claim result.command_end == @slew.command_end(candidate)
+  claim result.ready == @rehearse(setup, candidate).ready
+
+  rehearsal = @rehearse(setup, candidate)
+  Trial {
+    design: candidate.design,
+    command_end: @slew.command_end(candidate),
+    ready: rehearsal.ready,
+    leftover_arcsec: rehearsal.errors[@slew.deadline..].max()
+      else panic("the deadline is simulated"),
+  }
 }
 
 // How both axes are ringing as a move starts.

@@ -3,7 +3,7 @@ import ./samples { telescope }
 import ./setup { parse }
 import ./slew { candidates }
 
-// A move that goes nowhere. Its deadline is tick 1000, and `plan` simulates it to tick 1051.
+// A move that goes nowhere. Its deadline is tick 1000, and it's watched at least to tick 1051.
 fn staying(exposure: Size) -> Visit {
   setup = parse(telescope([("here", 260.0, 45.0)])) catch _ { panic("the sample is valid") }
   Visit(Slew(setup, legs(setup)[0], candidates(setup)), exposure)
@@ -16,7 +16,7 @@ fn opening(exposure: Size, strays: [Int]) -> Size? {
   visit.opening(errors, 1.0)
 }
 
-test "even a short exposure waits until the image is steady to plan's last tick" {
+test "even a short exposure waits until the image is steady to the slew's last tick" {
   exposure = each(0, 5)
   expect opening(exposure, []) == 0
   expect opening(exposure, [3, 700]) == 701
