@@ -398,6 +398,28 @@ test "plan refuses a move that's too long with its exposure, and so does its tra
   })
 }
 
+// The 99 moves before Vega would take minutes to simulate, which is far past the test's time limit.
+test "plan refuses at once, however late in the list a move is too long" with scenarios {
+  three: List<(Str, F64, F64, F64)> = [
+    ("Altair", 204.6, 58.1, 30.0),
+    ("Altair dither", 204.61, 58.1, 30.0),
+    ("Rasalhague", 251.3, 39.7, 60.0),
+  ]
+
+  last = each(("Vega", 288.9, 61.4, 10.0), ("deep", 251.3, 39.7, 490.0))
+  file = one_night(
+    Settings { tick_hz: 10_000, tolerance: 0.1, error_percent: 5 },
+    example_azimuth,
+    example_elevation,
+    List.filled_by(100, at => if at < 99 { three[at % 3] } else { last }),
+  ).replace(`_deg_s": 2`, `_deg_s": 0.5`)
+
+  with_file(file, () => {
+    expect run_command("plan in.json")
+      == refusal("move 100 needs more than 5,000,000 ticks to simulate")
+  })
+}
+
 fn expect_night(file: Str, tables: Str) { expect_printed("night in.json", file, tables) }
 
 test "night shows the best shaper's times, and what each shaper saves" with scenarios {
