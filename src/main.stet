@@ -47,6 +47,12 @@ fn read_setup(file: cli.FileOrDash) -> Setup {
 fn print(text: Str) { io.with_stdout(add => add(text)) }
 
 fn run(command: Command) -> u8 {
+  // Nothing is refused once a move's shapers have been compared or a night has been run, since that
+  // work can take minutes.
+  claim if fails and not fails io.Error { .. } {
+    plan.compare never called and Survey.new never returned _
+  }
+
   match command {
     :plan(file, options) => {
       telescope = read_setup(file)
