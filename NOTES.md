@@ -60,7 +60,8 @@
   shown rounded up to a millisecond.
 - A field that the program doesn't know is refused, so that a misspelling can't pass for a default.
 - A move's last tick is at most 5,000,000, and so is its deadline plus its exposure. If any is over,
-  `plan` names the first such move and prints no table. `trace` refuses only that move.
+  `plan` names the first such move before it simulates any, and prints no table. `trace` refuses only
+  a move that's over.
 
 ## Other rules of `weight_steps`
 - It's a whole number from 1 to 1,000,000, written as `tick_hz` is. So `64.0` is refused, as is `null`.

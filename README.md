@@ -242,8 +242,9 @@ That the rest are tried from the simplest up is only tested.
 - A move is too long by itself only if it needs about 5,000,000 ticks or more. That includes the
   wait, and then one period of the slowest mode. Working out that period is only tested.
 - It's too long with its exposure if that and its deadline come to over 5,000,000 ticks.
-- Once the file is read, a night is refused for just two things: a move that's too long in either
-  way, or an unknown shaper's name.
+- Once the file is read, `plan` is refused only for a move that's too long in either way, and names
+  the first. It does so before it has tried the shapers on any move.
+- A night is refused for just two things: such a move, or an unknown shaper's name.
 
 ## What's only tested
 

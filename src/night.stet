@@ -1,61 +1,12 @@
 // Runs all the pointings in order under each shaper, and picks the best.
 import parallel
-import ./motion { TooLong }
-import ./plan { MoveTooLong }
-import ./route { AxisName, Leg, is_allowed, legs }
+import ./plan { Stop, stops }
+import ./route { AxisName }
 import ./setup { Setup }
 import ./shaper { Design }
-import ./slew { Candidate, Slew, candidates, named, offsets }
+import ./slew { Candidate, candidates, named, offsets }
 import ./structure { total_kick }
-import ./visit { Mount, Visit }
-
-// What a pointing calls for, whichever shaper is used.
-pub type Stop = out_of_reach(AxisName) | in_reach(Visit)
-
-fn stop_of(setup: Setup, leg: Leg, exposure: Size, tried: [Candidate]) -> Stop {
-  require is_allowed(setup, leg.from), is_allowed(setup, leg.to)
-
-  claim if leg.blocked_by is some(axis) {
-    succeeds and result is :out_of_reach(blocked) and blocked == axis
-  } else if Slew(setup, leg, tried) returns slew and slew.deadline + exposure <= 5_000_000 {
-    succeeds and result is :in_reach(visit) and visit.slew == slew and visit.exposure == exposure
-  } else {
-    fails
-  }
-
-  if leg.blocked_by is some(axis) { return :out_of_reach(axis) }
-  :in_reach(Visit(Slew(setup, leg, tried), exposure))
-}
-
-// Returns a stop for each pointing.
-pub fn stops(setup: Setup, tried: [Candidate]) -> List<Stop> {
-  claim if succeeds {
-    result.size == setup.pointings.size and every at, stop in result {
-      stop == stop_of(setup, legs(setup)[at], setup.pointings[at].exposure_ticks, tried)
-    }
-  }
-
-  claim if fails MoveTooLong { number } {
-    1 <= number <= setup.pointings.size
-      and stop_of(
-        setup,
-        legs(setup)[number - 1],
-        setup.pointings[number - 1].exposure_ticks,
-        tried,
-      ) fails TooLong {}
-  }
-
-  var found = List<Stop>()
-  for at, leg in legs(setup) {
-    stop = stop_of(setup, leg, setup.pointings[at].exposure_ticks, tried) catch TooLong(_) {
-      fail MoveTooLong { number: at + 1 }
-    }
-
-    found.push(stop)
-  }
-
-  found
-}
+import ./visit { Mount }
 
 // The mount as the night begins. A mode keeps its frequency all night, so those that are simulated
 // have to be close enough for all of its moves together.

@@ -38,14 +38,3 @@ test "a move that goes nowhere still waits for the last one's ringing" {
   steady = comparison.trials[unshaped].ready else panic("30 s is long enough")
   expect night_of([near, near], unshaped).slots == [:missed(0), :exposed(1289, steady, steady)]
 }
-
-test "the first move that's too long is named, whether by its command or its exposure" {
-  (seconds, number) = each((49_990.0, 3), (49_990.01, 2))
-  pointings = [
-    ("low", 0.0, 5.0, 50_000.0),
-    ("here", 260.0, 45.0, seconds),
-    ("far", 100.0, 45.0, 0.0),
-  ]
-  setup = parse(exposing(telescope([]).replace(`_s": 20`, `_s": 0.001`), pointings))
-  expect stops(setup, candidates(setup)) fails MoveTooLong { number }
-}

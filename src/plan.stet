@@ -6,6 +6,56 @@ import ./setup { Setup }
 import ./slew { Candidate, Slew, candidates }
 import ./visit { Trial, Visit }
 
+pub data MoveTooLong { number: Int }
+
+// What a pointing calls for, whichever shaper is used.
+pub type Stop = out_of_reach(AxisName) | in_reach(Visit)
+
+fn stop_of(setup: Setup, leg: Leg, exposure: Size, tried: [Candidate]) -> Stop {
+  require is_allowed(setup, leg.from), is_allowed(setup, leg.to)
+
+  claim if leg.blocked_by is some(axis) {
+    succeeds and result is :out_of_reach(blocked) and blocked == axis
+  } else if Slew(setup, leg, tried) returns slew and slew.deadline + exposure <= 5_000_000 {
+    succeeds and result is :in_reach(visit) and visit.slew == slew and visit.exposure == exposure
+  } else {
+    fails
+  }
+
+  if leg.blocked_by is some(axis) { return :out_of_reach(axis) }
+  :in_reach(Visit(Slew(setup, leg, tried), exposure))
+}
+
+// Returns a stop for each pointing. It simulates nothing, so a move that's too long is found at
+// once.
+pub fn stops(setup: Setup, tried: [Candidate]) -> List<Stop> {
+  claim if succeeds {
+    result.size == setup.pointings.size and every at, stop in result {
+      stop_of(setup, legs(setup)[at], setup.pointings[at].exposure_ticks, tried) returns own
+        and identical(stop, own)
+    }
+  }
+
+  // It only gives up on a move that's too long to simulate, and names the first.
+  claim if fails MoveTooLong { number } {
+    1 <= number <= setup.pointings.size and every at in 0..number {
+      (stop_of(setup, legs(setup)[at], setup.pointings[at].exposure_ticks, tried) fails TooLong {})
+        == (at + 1 == number)
+    }
+  }
+
+  var found = List<Stop>()
+  for at, leg in legs(setup) {
+    stop = stop_of(setup, leg, setup.pointings[at].exposure_ticks, tried) catch TooLong(_) {
+      fail MoveTooLong { number: at + 1 }
+    }
+
+    found.push(stop)
+  }
+
+  found
+}
+
 // Every shaper's result on one move, and the winner with its place among them.
 pub type Comparison {
   pub readonly trials: List<Trial>,
@@ -60,62 +110,49 @@ pub type Outcome = out_of_reach(AxisName) | planned(Comparison)
 
 // Moves are numbered from 1, in the order of the pointings.
 pub data Move { number: Int, name: Text, leg: Leg, outcome: Outcome }
-pub data MoveTooLong { number: Int }
 
 pub fn Move.is_ready(self) -> Bool {
   @outcome is :planned(comparison) and comparison.best.ready is not none
 }
 
-fn outcome_of(setup: Setup, leg: Leg, exposure: Size, tried: [Candidate]) -> Outcome {
-  require is_allowed(setup, leg.from), is_allowed(setup, leg.to), not tried.is_empty()
+fn outcome_of(setup: Setup, stop: Stop, tried: [Candidate]) -> Outcome {
+  require not tried.is_empty()
 
-  claim if leg.blocked_by is some(axis) {
-    succeeds and result is :out_of_reach(named) and named == axis
-  } else if Slew(setup, leg, tried) returns slew and Visit(slew, exposure) returns visit {
-    succeeds
-      and result is :planned(comparison)
-      and identical(comparison, compare(setup, visit, tried))
-  } else {
-    fails
+  claim match stop {
+    :out_of_reach(axis) => result is :out_of_reach(named) and named == axis
+    :in_reach(visit) =>
+      result is :planned(comparison) and identical(comparison, compare(setup, visit, tried))
   }
 
-  if leg.blocked_by is some(axis) { return :out_of_reach(axis) }
-  :planned(compare(setup, Visit(Slew(setup, leg, tried), exposure), tried))
+  match stop {
+    :out_of_reach(axis) => :out_of_reach(axis)
+    :in_reach(visit) => :planned(compare(setup, visit, tried))
+  }
 }
 
 pub fn moves(setup: Setup) -> List<Move> {
+  spec shapers = candidates(setup)
   claim if succeeds {
     result.size == setup.pointings.size and every at, move in result {
       move.number == at + 1
         and move.name == setup.pointings[at].name
         and move.leg == legs(setup)[at]
-        and identical(
-          move.outcome,
-          outcome_of(setup, move.leg, setup.pointings[at].exposure_ticks, candidates(setup)),
-        )
+        and stop_of(setup, move.leg, setup.pointings[at].exposure_ticks, shapers) returns stop
+        and identical(move.outcome, outcome_of(setup, stop, shapers))
     }
   }
 
-  // It only gives up on a move that's too long to simulate, and names that one.
+  claim fails == (stops(setup, shapers) fails _)
   claim if fails MoveTooLong { number } {
-    1 <= number <= setup.pointings.size
-      and outcome_of(
-        setup,
-        legs(setup)[number - 1],
-        setup.pointings[number - 1].exposure_ticks,
-        candidates(setup),
-      ) fails TooLong {}
+    stops(setup, shapers) fails MoveTooLong { number: first } and first == number
   }
 
   tried = candidates(setup)
+  all_stops = stops(setup, tried)
   var planned = List<Move>()
   for at, leg in legs(setup) {
-    (number, exposure) = (at + 1, setup.pointings[at].exposure_ticks)
-    outcome = outcome_of(setup, leg, exposure, tried) catch TooLong(_) {
-      fail MoveTooLong { number }
-    }
-
-    planned.push(Move { number, name: setup.pointings[at].name, leg, outcome })
+    outcome = outcome_of(setup, all_stops[at], tried)
+    planned.push(Move { number: at + 1, name: setup.pointings[at].name, leg, outcome })
   }
 
   planned

@@ -1,4 +1,4 @@
-import ./samples { telescope }
+import ./samples { exposing, telescope }
 import ./setup { parse }
 import ./shaper { Kind }
 
@@ -46,4 +46,16 @@ test "planning goes on past a pointing that's out of reach" {
 test "a move that's too long to simulate is named" {
   file = telescope([("here", 260.0, 45.0), ("far", 100.0, 45.0)]).replace(`_s": 20`, `_s": 0.001`)
   expect moves(parse(file)) fails MoveTooLong { number: 2 }
+}
+
+test "the first move that's too long is named, whether by its command or its exposure" {
+  (seconds, number) = each((49_990.0, 3), (49_990.01, 2))
+  pointings = [
+    ("low", 0.0, 5.0, 50_000.0),
+    ("here", 260.0, 45.0, seconds),
+    ("far", 100.0, 45.0, 0.0),
+  ]
+  setup = parse(exposing(telescope([]).replace(`_s": 20`, `_s": 0.001`), pointings))
+  expect stops(setup, candidates(setup)) fails MoveTooLong { number }
+  expect moves(setup) fails MoveTooLong { number }
 }

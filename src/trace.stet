@@ -1,8 +1,8 @@
 // One move, tick by tick: the command to send, and the error that's simulated.
 import io
 import ./motion { Command, TooLong }
-import ./night { Survey, mount_after, mount_before, stops }
-import ./plan { MoveTooLong, compare, moves }
+import ./night { Survey, mount_after, mount_before }
+import ./plan { MoveTooLong, compare, moves, stops }
 import ./route { Leg, legs }
 import ./setup { Setup }
 import ./slew { Candidate, Slew, candidates, named, stays_within }

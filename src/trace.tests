@@ -3,8 +3,8 @@ import csv
 import ./model {
   PlainAxis, PlainBand, PlainMode, PlainTravel, PlainWatch, Row, blended, listed_copies,
 }
-import ./night { Night, Survey, mount_before, stops }
-import ./plan { Comparison, moves }
+import ./night { Night, Survey, mount_before }
+import ./plan { Comparison, moves, stops }
 import ./report { shaper_table }
 import ./samples { Settings, example_azimuth, in_steps, one_night, one_star, telescope }
 import ./setup { Axis, parse }
