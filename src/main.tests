@@ -420,6 +420,34 @@ test "plan refuses at once, however late in the list a move is too long" with sc
   })
 }
 
+test "an angle that shows as zero has no sign" with scenarios {
+  file = one_night(
+    Settings { tick_hz: 100, tolerance: 0.1, error_percent: 0 },
+    example_azimuth,
+    example_elevation,
+    [
+      ("a", -0.00001, -0.00001, 0.0),
+      ("b", 0.0, 0.0, 0.0),
+      ("c", -0.00006, -0.00006, 0.0),
+      ("d", 359.99996, 0.0, 0.0),
+      ("e", 0.00004, 0.0, 0.0),
+    ],
+  )
+    .replace(`"start_deg": 180`, `"start_deg": 0`)
+    .replace(`15, "max_deg": 89.5, "start_deg": 60`, `-5, "max_deg": 89.5, "start_deg": 0`)
+
+  table_text = """
+    move  pointing  azimuth     turn  elevation  shaper  command s  ready s
+       1  a          0.0000   0.0000     0.0000  none        0.200    0.000
+       2  b          0.0000   0.0000     0.0000  none        0.200    0.000
+       3  c         -0.0001  -0.0001    -0.0001  ZV-1        0.440    0.240
+       4  d          0.0000   0.0000     0.0000  none        0.210    0.140
+       5  e          0.0000  +0.0001     0.0000  ZV-1        0.440    0.260
+    """
+
+  expect_printed("plan in.json", file, table_text)
+}
+
 fn expect_night(file: Str, tables: Str) { expect_printed("night in.json", file, tables) }
 
 test "night shows the best shaper's times, and what each shaper saves" with scenarios {
