@@ -12,6 +12,33 @@ test "a turn shows its direction" {
     == ["+25.0000", "0.0000", "-25.0000"]
 }
 
+// In billionths of a degree, so the last digit that's shown is 100,000.
+type NearZero = Int where -300_000 <= it <= 300_000
+
+fn expect_shown(cell: Str, units: Int, plus: Str) {
+  digits = cell.trim_prefix("-").trim_prefix("+")
+  shown = digits.replace(".", "").to_int() else panic("it's a number")
+  expect (shown * 100_000 - units.abs()).abs() <= 50_000
+
+  sign = if shown == 0 { "" } else if units < 0 { "-" } else { plus }
+  expect cell == "{sign}{digits}"
+}
+
+test "an angle has its sign if it shows any digit but 0, and not otherwise" (
+  from: NearZero,
+  to: NearZero,
+  elevation: NearZero,
+) {
+  cells = leg_cells(Leg {
+    from: Position { azimuth: Degrees.units(from), elevation: 0 },
+    to: Position { azimuth: Degrees.units(to), elevation: Degrees.units(elevation) },
+  })
+
+  expect_shown(cells[0], to, "")
+  expect_shown(cells[1], to - from, "+")
+  expect_shown(cells[2], elevation, "")
+}
+
 test "a turn is the long way if it's more than half a turn, in either direction" {
   sign = each(1, -1)
   expect notes(turning(sign * 180)).is_empty()
