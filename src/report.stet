@@ -43,8 +43,7 @@ fn losers(comparison: Comparison, tick_hz: Int) -> List<List<Text>> {
 
 fn leg_cells(leg: Leg) -> List<Text> {
   turn = leg.to.azimuth - leg.from.azimuth
-  sign = if turn > 0 { "+" } else { "" }
-  [angle(leg.to.azimuth), "{sign}{angle(turn)}", angle(leg.to.elevation)]
+  [angle(leg.to.azimuth), angle(turn, plus: "+"), angle(leg.to.elevation)]
 }
 
 fn notes(leg: Leg) -> List<Text> {
@@ -121,7 +120,12 @@ fn weight_cell(weight: Int, steps: Int, is_fraction: Bool) -> Text {
   if is_fraction { "{weight}/{steps}" } else { (F64(weight) / F64(steps)).to_fixed(6) }
 }
 
-fn angle(degrees: Degrees) -> Text { F64(degrees).to_fixed(4) }
+// One that shows as zero has no sign.
+fn angle(degrees: Degrees, plus: Str = "") -> Text {
+  digits = F64(degrees.abs()).to_fixed(4)
+  sign = if digits == "0.0000" { "" } else if degrees < 0 { "-" } else { plus }
+  "{sign}{digits}"
+}
 
 fn seconds(ticks: Int, tick_hz: Int) -> Text { in_seconds(milliseconds(ticks, tick_hz)) }
 
