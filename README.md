@@ -150,7 +150,9 @@ argument that the prover hasn't checked, and that leaves out the rounding of flo
 once, by a separate simulation:
 
 - With a 20 Hz controller, the example goes over the tolerance between ticks on 24 of 100 random
-  moves, by up to about 10%. At 100 Hz, it didn't.
+  moves. At 100 Hz, it didn't. At 20 Hz, the move from its start to 181.78°, 61.27° is ready at
+  3.700 s, and then goes 18% over. **That 18% is the most that has been seen, and is no bound.** The
+  file doesn't say how a drive moves between ticks, so the error is measured only at ticks.
 - Two close modes can cancel each other at first, and add up later. Give the example's azimuth modes
   at 2.1 and 2.12 Hz, with 0.2% damping and couplings of 0.5 and -0.5. At 200 Hz, with no frequency
   error and a wait of 5 s, a 0.007° move with no `exposure_s` is called ready at 0.79 s, and later

@@ -223,6 +223,13 @@ test "the example's dither and its long way round are planned at 100 Hz" with sc
   })
 }
 
+// README.md gives this move, which goes 18% over the tolerance between ticks.
+test "a slow controller's move is judged only at its ticks" with scenarios {
+  settings = Settings { tick_hz: 20, tolerance: 0.1, error_percent: 5 }
+  file = one_night(settings, example_azimuth, example_elevation, [("star", 181.78, 61.27, 0.0)])
+  with_file("", () => expect_plan(file, "181.7800 +1.7800 61.2700 EI-1 3.600 3.700"))
+}
+
 // ZV's first weight is 1 / (1 + exp(-ζπ / √(1 - ζ²))), and its delay is half a period.
 test "shapers lists each axis's delays and weights" with scenarios {
   first_rows = """
