@@ -161,16 +161,17 @@ once, by a separate simulation:
 
 ## How long planning takes
 
-`plan` on 300 pointings of the example telescope takes about 50 s on four 2.1 GHz cores with
-AVX-512, which is 3 minutes of CPU. Expect twice that with only AVX2. Less damping or a wider band
-takes longer: with 0.1% damping and ±10%, the example's five moves take 5 s in place of 1 s.
+`plan` on 300 pointings of the example telescope takes about 45 s on four 2.1 GHz cores with
+AVX-512, which is over 2 minutes of CPU. Exposures are simulated too, so with 60 s for each it takes
+about 80 s, or 4 minutes of CPU. Expect twice that with only AVX2. Less damping or a wider band takes
+longer: with 0.1% damping and ±10%, the example's five moves take 6 s in place of 1 s.
 
 `night` on 200 pointings with 60 s exposures, which is six hours of observing, takes about 70 s there,
 or 3½ minutes of CPU, in about 60 MB. `trace --night` runs it all first, unless you name a shaper.
 Light damping costs `night` more than `plan`, since more of the earlier moves are still ringing: with
 0.1% and ±10%, the example takes 22 s in place of 1 s, and each move of a longer night costs more.
 
-slow/band.sh runs both lists. `stet test --thorough --scripts` doesn't, and takes about a minute.
+slow/band.sh runs all three lists. `stet test --thorough --scripts` doesn't, and takes about a minute.
 Without `--thorough`, the scripts get an unoptimized build, and take several minutes.
 
 ## What's proved

@@ -19,9 +19,14 @@ top=$(dirname "$0")/..
 within 600 plan night.json
 [ "$(wc -l < out)" -eq 301 ] || fail "expected a heading and 300 moves"
 
-# The first 200 of them, with exposures of a minute.
-sed -e '/"star"/s/}/, "exposure_s": 60}/' night.json |
-  awk '/"star"/ && ++count == 200 { sub(/,$/, "]}"); print; exit } { print }' > exposures.json
+# The same, with exposures of a minute.
+sed -e '/"star"/s/}/, "exposure_s": 60}/' night.json > exposed.json
+within 900 plan exposed.json
+[ "$(wc -l < out)" -eq 301 ] || fail "expected a heading and 300 moves"
+
+# The first 200 of those.
+awk '/"star"/ && ++count == 200 { sub(/,$/, "]}"); print; exit } { print }' exposed.json \
+  > exposures.json
 within 700 night exposures.json
 [ "$(wc -l < out)" -eq 212 ] || fail "expected 200 moves and 9 shapers"
 

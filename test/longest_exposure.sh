@@ -1,5 +1,5 @@
 #!/bin/sh
-# Runs a night through the built program, $PROGRAM, with the longest exposures that it accepts.
+# Runs a night and a plan through the built program, $PROGRAM, with the longest exposures that it accepts.
 set -eu
 . "$(dirname "$0")/helpers"
 
@@ -26,19 +26,31 @@ nod() {
 END
 }
 
+# Reads a trace of the longest exposure, which opens at tick $1.
+expect_steady_from() {
+  awk -F, -v opens="$1" '
+    NR > 1 && $4 > 0.1 { steady = $1 + 1 }
+    { tick = $1 }
+    END { exit !(steady == opens && tick == opens + 4968887) }' ||
+    fail "expected the trace to be steady from tick $1 to the close, and to end there"
+}
+
 nod 4968.887 > longest.json
 "$PROGRAM" night longest.json > night
 best=$(awk 'NR == 6 { print $1 }' night)
 open=$(awk 'NR == 3 { printf "%.0f", ($4 - $3) * 1000 }' night)
 
-"$PROGRAM" trace longest.json 2 --night --shaper "$best" |
-  awk -F, -v opens="$open" '
-    NR > 1 && $4 > 0.1 { steady = $1 + 1 }
-    { tick = $1 }
-    END { exit !(steady == opens && tick == opens + 4968887) }' ||
-  fail "expected the trace to be steady from tick $open to the close, and to end there"
+"$PROGRAM" trace longest.json 2 --night --shaper "$best" | expect_steady_from "$open"
 
-code=0
-nod 4968.888 | "$PROGRAM" night - 2> err || code=$?
-[ "$code" = 2 ] && grep -qF 'move 2 needs more than 5,000,000 ticks' err ||
-  fail "expected a longer exposure to be refused, but got exit code $code: $(cat err)"
+"$PROGRAM" plan longest.json > plan
+ready=$(awk 'NR == 3 { printf "%.0f", $8 * 1000 }' plan)
+"$PROGRAM" trace longest.json 2 --shaper "$(awk 'NR == 3 { print $6 }' plan)" |
+  expect_steady_from "$ready"
+
+nod 4968.888 > longer.json
+for command in 'night longer.json' 'plan longer.json' 'trace longer.json 2'; do
+  code=0
+  "$PROGRAM" $command 2> err || code=$?
+  [ "$code" = 2 ] && grep -qF 'move 2 needs more than 5,000,000 ticks' err ||
+    fail "expected $command to be refused, but got exit code $code: $(cat err)"
+done
