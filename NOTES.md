@@ -57,7 +57,7 @@
 - Angles, rates and exposures are rounded to nine decimals, with a tie going to the even digit. An
   exposure then gets the fewest ticks that are at least that long, and the limits apply to those.
 - Other times and delays are rounded to the nearest tick. A ramp takes at least one tick. Times are
-  shown rounded up to a millisecond.
+  shown rounded up to a millisecond, but an exposure is watched from its tick, and not from that.
 - An azimuth, turn or elevation that shows as zero is `0.0000`, with no sign.
 - A field that the program doesn't know is refused, so that a misspelling can't pass for a default.
 - A move's last tick is at most 5,000,000, and so is its deadline plus its exposure. If any is over,

@@ -85,3 +85,9 @@ The seven gaps above still stand. These two also use examples/night.json.
 9. **An exposure can be given less time than it asks for,** since it's rounded to the nearest tick. At
    20 Hz, `night` closes a 0.12 s exposure after 0.100 s and starts the next move, and gives a 0.02 s
    one no time at all. A camera that keeps its own time would still be open. Should exposures round up?
+
+## Settled since
+
+The owner's ticket "Keep every exposure steady to its close, and four smaller faults" mended the slow
+refusal, the signed zero, and gaps 2 and 9. For gap 3, the error is still measured at ticks, and
+README.md gives the move. Gaps 1 and 4 to 8 stay as they are.
