@@ -150,7 +150,7 @@ argument that the prover hasn't checked, and that leaves out the rounding of flo
 once, by a separate simulation:
 
 - With a 20 Hz controller, the example goes over the tolerance between ticks on 24 of 100 random
-  moves. At 100 Hz, it didn't. At 20 Hz, the move from its start to 181.78°, 61.27° is ready at
+  moves. At 100 Hz, it didn't. At 20 Hz, the move from 180°, 60° to 181.78°, 61.27° is ready at
   3.700 s, and then goes 18% over. **That 18% is the most that has been seen, and is no bound.** The
   file doesn't say how a drive moves between ticks, so the error is measured only at ticks.
 - Two close modes can cancel each other at first, and add up later. Give the example's azimuth modes
@@ -222,7 +222,7 @@ ready or opening an exposure is proved of the simulation, and not of the telesco
 - The best shaper's trace keeps to the plan's command end, and is within tolerance at every tick from
   the plan's ready time to the close.
 - An exposure gets no less time than it asks for, and not a whole tick more. That's so in a night too.
-  Taking `exposure_s` to nine decimals is only tested.
+  Reading each pointing's `exposure_s` from the file, to nine decimals, is only tested.
 
 **Nights**
 
