@@ -2,12 +2,12 @@
 import cli
 import io
 import system
+import ./candidate { NoShaper, candidates }
 import ./motion { max_ticks }
 import ./night { Survey }
 import ./plan { MoveTooLong }
 import ./report
 import ./setup { Invalid, Setup }
-import ./slew { NoShaper, candidates }
 import ./trace { NoTrace, Trace }
 
 // Plans telescope moves that cancel their own ringing. FILE describes the telescope and its

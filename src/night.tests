@@ -1,7 +1,7 @@
+import ./candidate { candidates }
 import ./plan { moves }
 import ./samples { exposing, telescope }
 import ./setup { parse }
-import ./slew { candidates }
 
 const unshaped = 0
 const zvd = 2

@@ -1,9 +1,10 @@
 // Tries every shaper on every move, and picks the best.
 import parallel
+import ./candidate { Candidate, candidates }
 import ./motion { TooLong }
 import ./route { AxisName, Leg, is_allowed, legs }
 import ./setup { Setup }
-import ./slew { Candidate, Slew, candidates }
+import ./slew { Slew }
 import ./visit { Trial, Visit }
 
 pub data MoveTooLong { number: Int }

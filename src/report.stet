@@ -1,10 +1,10 @@
 // Lays out the results for people to read.
 import unicode { Align }
+import ./candidate { Candidate }
 import ./night { Night, Slot, Survey }
 import ./plan { Comparison, Move }
 import ./route { AxisName, Leg }
 import ./setup { Setup }
-import ./slew { Candidate }
 import ./travel { Degrees }
 import ./visit { Trial }
 

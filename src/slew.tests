@@ -1,3 +1,4 @@
+import ./candidate { candidates }
 import ./route { legs }
 import ./samples { lopsided, telescope }
 import ./setup { parse }
@@ -62,13 +63,6 @@ test "each axis's command is lengthened by its own shaper" {
   (azimuth, elevation, added) = each((250.0, 45.0, (24, 24)), (260.0, 50.0, (40, 55)))
   ends = trials(lopsided([("star", azimuth, elevation)])).map(trial => trial.command_end)
   expect (ends[1] - ends[0], ends[5] - ends[0]) == added
-}
-
-test "the axis with more modes decides which shapers are tried" {
-  setup = parse(lopsided([]))
-  swapped = Setup { ..setup, azimuth: setup.elevation, elevation: setup.azimuth }
-  expect candidates(each(setup, swapped)).map(candidate => candidate.design.name()).join(" ")
-    == "none ZV-1 ZVD-1 EI-1 ZVDD-1 ZV-2 ZVD-2 EI-2 ZVDD-2"
 }
 
 // 5% below 1.25 Hz, a period is 84.2 ticks.

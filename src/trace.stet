@@ -1,11 +1,12 @@
 // One move, tick by tick: the command to send, and the error that's simulated.
 import io
+import ./candidate { Candidate, candidates, named }
 import ./motion { Command, TooLong }
 import ./night { Survey, mount_after, mount_before }
 import ./plan { MoveTooLong, compare, moves, stops }
 import ./route { Leg, legs }
 import ./setup { Setup }
-import ./slew { Candidate, Slew, candidates, named, stays_within }
+import ./slew { Slew, stays_within }
 import ./travel { turn }
 import ./visit { Visit }
 

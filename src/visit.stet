@@ -1,9 +1,10 @@
 // One move and its exposure. `plan` tries it from rest, and a night runs it on a telescope that may
 // still be ringing from earlier ones.
+import ./candidate { Candidate }
 import ./motion { Motion, TooLong, max_ticks }
 import ./setup { Setup }
 import ./shaper { Design, Shaper }
-import ./slew { Candidate, Slew, image_errors, offsets, steady_from }
+import ./slew { Slew, image_errors, offsets, steady_from }
 import ./structure { Ringing }
 
 // A move, and how many ticks its exposure lasts.

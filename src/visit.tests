@@ -1,7 +1,7 @@
+import ./candidate { candidates }
 import ./route { legs }
 import ./samples { telescope }
 import ./setup { parse }
-import ./slew { candidates }
 
 // A move that goes nowhere. Its deadline is tick 1000, and it's watched at least to tick 1051.
 fn staying(exposure: Size) -> Visit {
