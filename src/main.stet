@@ -5,9 +5,10 @@ import system
 import ./candidate { NoShaper, candidates }
 import ./motion { max_ticks }
 import ./night { Survey }
-import ./plan { MoveTooLong }
+import ./plan
 import ./report
 import ./setup { Invalid, Setup }
+import ./stop { MoveTooLong }
 import ./trace { NoTrace, Trace }
 
 // Plans telescope moves that cancel their own ringing. FILE describes the telescope and its

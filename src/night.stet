@@ -1,11 +1,11 @@
 // Runs all the pointings in order under each shaper, and picks the best.
 import parallel
 import ./candidate { Candidate, candidates, named }
-import ./plan { Stop, stops }
 import ./route { AxisName }
 import ./setup { Setup }
 import ./shaper { Design }
 import ./slew { offsets }
+import ./stop { Stop, stops }
 import ./structure { total_kick }
 import ./visit { Mount }
 

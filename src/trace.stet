@@ -3,10 +3,11 @@ import io
 import ./candidate { Candidate, candidates, named }
 import ./motion { Command, TooLong }
 import ./night { Survey, mount_after, mount_before }
-import ./plan { MoveTooLong, compare, moves, stops }
+import ./plan { compare, moves }
 import ./route { Leg, legs }
 import ./setup { Setup }
 import ./slew { Slew, stays_within }
+import ./stop { MoveTooLong, stops }
 import ./travel { turn }
 import ./visit { Visit }
 

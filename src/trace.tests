@@ -4,7 +4,7 @@ import ./model {
   PlainAxis, PlainBand, PlainMode, PlainTravel, PlainWatch, Row, blended, listed_copies,
 }
 import ./night { Night, Survey, mount_before }
-import ./plan { Comparison, moves, stops }
+import ./plan { Comparison, moves }
 import ./report { shaper_table }
 import ./samples { Settings, example_azimuth, in_steps, one_night, one_star, telescope }
 import ./setup { Axis, parse }
