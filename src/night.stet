@@ -4,49 +4,28 @@ import ./candidate { Candidate, candidates, named }
 import ./route { AxisName }
 import ./setup { Setup }
 import ./shaper { Design }
-import ./slew { offsets }
+import ./simulation { Mount, Simulation }
 import ./stop { Stop, stops }
-import ./structure { total_kick }
-import ./visit { Mount }
-
-// The mount as the night begins. A mode keeps its frequency all night, so those that are simulated
-// have to be close enough for all of its moves together.
-fn at_rest(setup: Setup, stops: [Stop], candidate: Candidate) -> Mount {
-  var ticks = 0, across = 0.0, up = 0.0
-  for stop in stops {
-    :in_reach(visit) = stop else continue
-    command_end = visit.slew.command_end(candidate)
-    ticks += visit.horizon() + 1
-    across += total_kick(offsets(visit.slew.azimuth, candidate.azimuth, command_end))
-    up += total_kick(offsets(visit.slew.elevation, candidate.elevation, command_end))
-  }
-
-  (azimuth, elevation) = (setup.azimuth, setup.elevation)
-  Mount {
-    azimuth: setup.structure(azimuth).at_rest(ticks, across, setup.tolerance_counts(azimuth)),
-    elevation: setup.structure(elevation).at_rest(ticks, up, setup.tolerance_counts(elevation)),
-  }
-}
 
 // The mount that the first `done` stops leave, each taking up the ringing of the one before.
 pub spec fn mount_after(setup: Setup, stops: [Stop], candidate: Candidate, done: Int) -> Mount {
-  if not 1 <= done <= stops.size { return at_rest(setup, stops, candidate) }
+  if not 1 <= done <= stops.size { return Mount.before_night(setup, stops, candidate) }
 
   before = mount_after(setup, stops, candidate, done - 1)
-  if stops[done - 1] is :in_reach(visit) {
-    visit.run(setup, candidate, before).after
-  } else {
-    before
-  }
+  :in_reach(visit) = stops[done - 1] else return before
+  (_, after) = Simulation.in_night(setup, visit, candidate, before)
+  after
 }
 
 // The mount as the move to the stop at this place starts.
 pub fn mount_before(setup: Setup, stops: [Stop], candidate: Candidate, place: Size) -> Mount {
   claim identical(result, mount_after(setup, stops, candidate, place))
 
-  var mount = at_rest(setup, stops, candidate)
+  var mount = Mount.before_night(setup, stops, candidate)
   for stop in stops[..place] {
-    if stop is :in_reach(visit) { mount = visit.run(setup, candidate, mount).after }
+    :in_reach(visit) = stop else continue
+    (_, after) = Simulation.in_night(setup, visit, candidate, mount)
+    mount = after
   }
 
   mount
@@ -67,7 +46,9 @@ pub spec fn free_after(setup: Setup, stops: [Stop], candidate: Candidate, done: 
 
   start = free_after(setup, stops, candidate, done - 1)
   :in_reach(visit) = stops[done - 1] else return start
-  start + visit.run(setup, candidate, mount_after(setup, stops, candidate, done - 1)).free
+  mount = mount_after(setup, stops, candidate, done - 1)
+  (simulation, _) = Simulation.in_night(setup, visit, candidate, mount)
+  start + visit.free_at(candidate, simulation.open)
 }
 
 // Whether this is what comes of the stop at this place, if it starts once the telescope is free.
@@ -83,7 +64,9 @@ pub spec fn Slot.is_of(
   match stop {
     :out_of_reach(axis) => self is :out_of_reach(blocked) and blocked == axis
     :in_reach(visit) => {
-      match visit.run(setup, candidate, mount_after(setup, stops, candidate, place)).open {
+      mount = mount_after(setup, stops, candidate, place)
+      (simulation, _) = Simulation.in_night(setup, visit, candidate, mount)
+      match simulation.open {
         some(tick) => self is :exposed(start, open, close)
           and start == now
           and open == now + tick
@@ -99,7 +82,7 @@ pub fn Night.new(setup: Setup, stops: [Stop], candidate: Candidate) -> Night {
   claim every at, slot in result.slots { slot.is_of(setup, stops, candidate, at) }
   claim result.end == free_after(setup, stops, candidate, stops.size)
 
-  var mount = at_rest(setup, stops, candidate), slots = List<Slot>(), now = 0
+  var mount = Mount.before_night(setup, stops, candidate), slots = List<Slot>(), now = 0
   for at, stop in stops {
     invariant identical(mount, mount_after(setup, stops, candidate, at))
     invariant now == free_after(setup, stops, candidate, at) and slots.size == at
@@ -107,14 +90,14 @@ pub fn Night.new(setup: Setup, stops: [Stop], candidate: Candidate) -> Night {
     match stop {
       :out_of_reach(axis) => slots.push(:out_of_reach(axis))
       :in_reach(visit) => {
-        run = visit.run(setup, candidate, mount)
-        slots.push(match run.open {
+        (simulation, after) = Simulation.in_night(setup, visit, candidate, mount)
+        slots.push(match simulation.open {
           some(open) => :exposed(now, now + open, now + open + visit.exposure)
           none => :missed(now)
         })
 
-        now += run.free
-        mount = run.after
+        now += visit.free_at(candidate, simulation.open)
+        mount = after
       }
     }
   }

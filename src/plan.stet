@@ -3,8 +3,29 @@ import parallel
 import ./candidate { Candidate, candidates }
 import ./route { AxisName, Leg, legs }
 import ./setup { Setup }
+import ./shaper { Design }
+import ./simulation { Simulation }
 import ./stop { MoveTooLong, Stop, stop_of, stops }
-import ./visit { Trial, Visit }
+import ./visit { Visit }
+
+// How one candidate did on a move from rest, which is all that's kept of its simulation.
+// `leftover_arcsec` is the largest error from the deadline on, as far as it's watched.
+pub data Trial { design: Design, command_end: Int, ready: Size?, leftover_arcsec: F64 }
+
+pub fn Trial.new(setup: Setup, visit: Visit, candidate: Candidate) -> Trial {
+  claim result.design == candidate.design
+  claim result.command_end == visit.slew.command_end(candidate)
+  claim result.ready == Simulation.from_rest(setup, visit, candidate).open
+
+  simulation = Simulation.from_rest(setup, visit, candidate)
+  leftover = simulation.errors[visit.slew.deadline..=visit.watched_to(simulation.open)]
+  Trial {
+    design: candidate.design,
+    command_end: visit.slew.command_end(candidate),
+    ready: simulation.open,
+    leftover_arcsec: leftover.max() else panic("the deadline is simulated"),
+  }
+}
 
 // Every shaper's result on one move, and the winner with its place among them.
 pub type Comparison {
@@ -51,9 +72,9 @@ fn Comparison.of(take trials: List<Trial>) -> Comparison {
 pub fn compare(setup: Setup, visit: Visit, tried: [Candidate]) -> Comparison {
   require not tried.is_empty()
 
-  claim identical(result.trials, tried.map(candidate => visit.trial(setup, candidate)))
+  claim identical(result.trials, tried.map(candidate => Trial(setup, visit, candidate)))
 
-  Comparison.of(parallel.map(tried, candidate => visit.trial(setup, candidate)))
+  Comparison.of(parallel.map(tried, candidate => Trial(setup, visit, candidate)))
 }
 
 pub type Outcome = out_of_reach(AxisName) | planned(Comparison)

@@ -2,11 +2,10 @@
 import unicode { Align }
 import ./candidate { Candidate }
 import ./night { Night, Slot, Survey }
-import ./plan { Comparison, Move }
+import ./plan { Comparison, Move, Trial }
 import ./route { AxisName, Leg }
 import ./setup { Setup }
 import ./travel { Degrees }
-import ./visit { Trial }
 
 // A row for each move. With `shows_all`, each is followed by the shapers that lost.
 pub fn plan_table(moves: [Move], tick_hz: Int, shows_all: Bool) -> Text {

@@ -1,9 +1,8 @@
-// Simulates a move of both axes under one shaper, and finds when the image is steady.
+// A move of both axes, and the times that all of its shapers are judged by.
 import ./candidate { Candidate }
 import ./motion { Motion, TooLong, max_ticks }
 import ./route { Leg, is_allowed }
-import ./setup { Axis, Setup }
-import ./shaper { Shaper }
+import ./setup { Setup }
 
 // The image has to be steady by `deadline`. It's watched at least to `last_tick`, a whole period
 // later, so that ringing can't pass for steady because it happens to end near a zero crossing.
@@ -93,54 +92,4 @@ fn slowest_period(setup: Setup) -> Size {
     (setup.azimuth.modes + setup.elevation.modes).min_by(mode => mode.frequency_hz) else return 0
   ticks = F64(setup.tick_hz) / (slowest.frequency_hz * (1.0 - setup.frequency_error))
   ticks.ceil().to_int(0, max_ticks) else fail TooLong {}
-}
-
-// How far the image may be from its target at each tick up to `end`, in arcseconds, if the move
-// starts at rest.
-pub fn Slew.errors(self, setup: Setup, candidate: Candidate, end: Size) -> List<F64> {
-  claim result.size == end + 1
-
-  azimuth = axis_errors(setup, setup.azimuth, @azimuth, candidate.azimuth, end)
-  elevation = axis_errors(setup, setup.elevation, @elevation, candidate.elevation, end)
-  image_errors(setup, azimuth, elevation)
-}
-
-fn axis_errors(
-  setup: Setup,
-  axis: Axis,
-  motion: Motion,
-  shaper: Shaper,
-  last_tick: Size,
-) -> List<F64> {
-  setup.structure(axis).errors(offsets(motion, shaper, last_tick), setup.tolerance_counts(axis))
-}
-
-// How many counts the command is from its target at each tick.
-pub fn offsets(motion: Motion, shaper: Shaper, last_tick: Size) -> List<F64> {
-  command = motion.command(shaper)
-  List.filled_by(last_tick + 1, tick => F64(command.count_at(tick) - motion.target))
-}
-
-// Turns each axis's errors, in its own counts, into the image's, in arcseconds.
-pub fn image_errors(setup: Setup, azimuth: [F64], elevation: [F64]) -> List<F64> {
-  across = setup.azimuth.drive.travel.arcseconds_per_count()
-  up = setup.elevation.drive.travel.arcseconds_per_count()
-  List.filled_by(azimuth.size, tick => {
-    ((azimuth[tick] * across).powi(2) + (elevation[tick] * up).powi(2)).sqrt()
-  })
-}
-
-// Whether every error from this tick to the end is within the tolerance.
-pub spec fn stays_within(errors: [F64], tolerance: F64, from: Int) -> Bool {
-  every tick in from..errors.size { errors[tick] <= tolerance }
-}
-
-// The first tick from which the image stays within tolerance, or the list's size if it never does.
-pub fn steady_from(errors: [F64], tolerance: F64) -> Size {
-  claim result <= errors.size and stays_within(errors, tolerance, result)
-  claim result == 0 or not errors[result - 1] <= tolerance
-
-  var from: Size = errors.size
-  while from > 0 and errors[from - 1] <= tolerance { from -= 1 }
-  from
 }

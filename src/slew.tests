@@ -1,25 +1,19 @@
 import ./candidate { candidates }
+import ./plan { Trial }
 import ./route { legs }
 import ./samples { lopsided, telescope }
-import ./setup { parse }
-import ./visit { Trial, Visit }
+import ./setup { Axis, parse }
+import ./visit { Visit }
 
 // Tries every shaper on the file's first move.
 fn trials(file: Str) -> List<Trial> {
   setup = parse(file) catch _ { panic("the sample is valid") }
   tried = candidates(setup)
   visit = Visit(Slew(setup, legs(setup)[0], tried), 0)
-  tried.map(candidate => visit.trial(setup, candidate))
+  tried.map(candidate => Trial(setup, visit, candidate))
 }
 
 fn one_move() -> Text { telescope([("star", 250.0, 48.0)]) }
-
-test "an image that passes through the tolerance isn't steady until it stays there" {
-  expect steady_from([9.0, 0.5, 0.0, 3.0, 1.0, 0.2], 1.0) == 4
-  expect steady_from([0.0, 0.0], 1.0) == 0
-  expect steady_from([0.0, 2.0], 1.0) == 2
-  expect steady_from([0.0, F64.nan(), 0.0], 1.0) == 2
-}
 
 test "a shaper makes the command longer and the wait shorter" {
   [plain, _, zvd, ..] = trials(one_move()) else panic("there are five shapers")
@@ -39,23 +33,10 @@ test "undamped ringing is never ready, wherever in its swing the deadline falls"
   expect plain.ready is none and plain.leftover_arcsec.is_near(58.0, 1.5)
 }
 
-test "the two axes' errors add as a distance" {
-  setup = parse(telescope([("star", 263.0, 49.0)]))
-  slew = Slew(setup, legs(setup)[0], candidates(setup))
-  expect slew.errors(setup, candidates(setup)[0], slew.last_tick)[0] == 5.0 * 3600.0
-}
-
 test "the simulation covers the longest command, the wait, and the slowest period" {
   setup = parse(one_move())
   slew = Slew(setup, legs(setup)[0], candidates(setup))
   expect slew.deadline == 218 + 71 + 1000 and slew.last_tick == slew.deadline + 51
-}
-
-test "each axis's counts are turned into arcseconds by its own encoder" {
-  (azimuth, elevation, degrees) = each((263.0, 45.0, 3.0), (260.0, 49.0, 4.0), (263.0, 49.0, 5.0))
-  setup = parse(lopsided([("star", azimuth, elevation)]))
-  slew = Slew(setup, legs(setup)[0], candidates(setup))
-  expect slew.errors(setup, candidates(setup)[0], slew.last_tick)[0] == degrees * 3600.0
 }
 
 // ZV adds half a period: 24 ticks on the azimuth, and 40 and then 15 on the elevation.

@@ -6,10 +6,11 @@ import ./night { Survey, mount_after, mount_before }
 import ./plan { compare, moves }
 import ./route { Leg, legs }
 import ./setup { Setup }
-import ./slew { Slew, stays_within }
+import ./simulation { Simulation }
+import ./slew { Slew }
 import ./stop { MoveTooLong, stops }
 import ./travel { turn }
-import ./visit { Visit }
+import ./visit { Visit, stays_within }
 
 // What was asked for doesn't exist.
 pub data NoTrace { reason: Text }
@@ -48,11 +49,19 @@ pub fn Trace.new(setup: Setup, number: Int, shaper_name: Text?) -> Trace {
       and tried.has(result.candidate)
       and result.azimuth == result.slew.azimuth.command(result.candidate.azimuth)
       and result.elevation == result.slew.elevation.command(result.candidate.elevation)
-      and identical(result.errors, visit.rehearse(setup, result.candidate).errors)
       and match shaper_name {
         some(name) => result.candidate == named(tried, name)
         none => result.candidate == tried[compare(setup, visit, tried).best_at]
       }
+  }
+
+  // It ends at the slew's last tick or at the close. If it's never ready, the close is that of an
+  // exposure that opens at the deadline.
+  claim if succeeds {
+    visit = Visit(result.slew, setup.pointings[number - 1].exposure_ticks)
+    simulation = Simulation.from_rest(setup, visit, result.candidate)
+    end = max(visit.slew.last_tick, (simulation.open else visit.slew.deadline) + visit.exposure)
+    result.errors.size == end + 1 and identical(result.errors[..], simulation.errors[..=end])
   }
 
   // Any move in reach is traced, under any shaper that was tried, unless it's too long by itself or
@@ -77,7 +86,8 @@ pub fn Trace.new(setup: Setup, number: Int, shaper_name: Text?) -> Trace {
     tried[compare(setup, visit, tried).best_at]
   }
 
-  Trace.of(visit.slew, candidate, visit.rehearse(setup, candidate).errors)
+  simulation = Simulation.from_rest(setup, visit, candidate)
+  Trace.of(visit.slew, candidate, simulation.errors, visit.watched_to(simulation.open))
 }
 
 // Simulates move `number` as it runs in the night, until the telescope is free. It's under the
@@ -100,8 +110,9 @@ pub fn Trace.in_night(setup: Setup, number: Int, shaper_name: Text?) -> Trace {
     all_stops = stops(setup, candidates(setup))
     mount = mount_after(setup, all_stops, result.candidate, number - 1)
     all_stops[number - 1] is :in_reach(visit) and {
-      run = visit.run(setup, result.candidate, mount)
-      result.errors.size == run.free + 1 and identical(result.errors[..], run.errors[..=run.free])
+      (simulation, _) = Simulation.in_night(setup, visit, result.candidate, mount)
+      free = visit.free_at(result.candidate, simulation.open)
+      result.errors.size == free + 1 and identical(result.errors[..], simulation.errors[..=free])
     }
   }
 
@@ -131,11 +142,21 @@ pub fn Trace.in_night(setup: Setup, number: Int, shaper_name: Text?) -> Trace {
   // Without this step, the search for the claims about the slew gets lost in the night's details.
   prove Slew(setup, legs(setup)[number - 1], tried) returns slew and slew == visit.slew
 
-  run = visit.run(setup, candidate, mount_before(setup, all_stops, candidate, number - 1))
-  Trace.of(visit.slew, candidate, run.errors[..=run.free])
+  mount = mount_before(setup, all_stops, candidate, number - 1)
+  (simulation, _) = Simulation.in_night(setup, visit, candidate, mount)
+  Trace.of(visit.slew, candidate, simulation.errors, visit.free_at(candidate, simulation.open))
 }
 
-fn Trace.of(take slew: Slew, take candidate: Candidate, take errors: List<F64>) -> Trace {
+// Keeps the ticks up to and including `end`.
+fn Trace.of(
+  take slew: Slew,
+  take candidate: Candidate,
+  take errors: List<F64>,
+  end: Size,
+) -> Trace {
+  require end < errors.size
+
+  errors.truncate(end + 1)
   azimuth = slew.azimuth.command(candidate.azimuth)
   elevation = slew.elevation.command(candidate.elevation)
   Trace { slew, candidate, azimuth, elevation, errors }

@@ -4,11 +4,10 @@ import ./model {
   PlainAxis, PlainBand, PlainMode, PlainTravel, PlainWatch, Row, blended, listed_copies,
 }
 import ./night { Night, Survey, mount_before }
-import ./plan { Comparison, moves }
+import ./plan { Comparison, Trial, moves }
 import ./report { shaper_table }
 import ./samples { Settings, example_azimuth, in_steps, one_night, one_star, telescope }
 import ./setup { Axis, parse }
-import ./visit { Trial }
 
 fn printed_rows(traced: Trace) -> List<Row> {
   var printed = List<u8>()
@@ -406,7 +405,8 @@ fn expect_night(setup: Setup, night: Night, shaper_at: Int) {
     }
 
     :in_reach(visit) = all_stops[at] else panic("its leg isn't blocked")
-    errors = visit.run(setup, candidate, mount_before(setup, all_stops, candidate, at)).errors
+    mount = mount_before(setup, all_stops, candidate, at)
+    errors = Simulation.in_night(setup, visit, candidate, mount).0.errors
     (slew, exposure) = (Slew(setup, leg, tried), setup.pointings[at].exposure_ticks)
     (start, command_end) = (sent.azimuth.size, slew.command_end(candidate))
     var free = max(slew.deadline, command_end + 1), decisive = Set.of([0, command_end])

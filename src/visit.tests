@@ -12,8 +12,16 @@ fn staying(exposure: Size) -> Visit {
 // When it opens, if the image is right at the tolerance except at these ticks.
 fn opening(exposure: Size, strays: [Int]) -> Size? {
   visit = staying(exposure)
-  errors = List.filled_by(visit.horizon() + 1, tick => if strays.has(tick) { 1.1 } else { 1.0 })
+  ticks = visit.watched_to(visit.slew.deadline) + 1
+  errors = List.filled_by(ticks, tick => if strays.has(tick) { 1.1 } else { 1.0 })
   visit.opening(errors, 1.0)
+}
+
+test "an image that passes through the tolerance isn't steady until it stays there" {
+  expect steady_from([9.0, 0.5, 0.0, 3.0, 1.0, 0.2], 1.0) == 4
+  expect steady_from([0.0, 0.0], 1.0) == 0
+  expect steady_from([0.0, 2.0], 1.0) == 2
+  expect steady_from([0.0, F64.nan(), 0.0], 1.0) == 2
 }
 
 test "even a short exposure waits until the image is steady to the slew's last tick" {
