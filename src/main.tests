@@ -783,6 +783,16 @@ test "a trace of the night is refused if even a later move is too long" with sce
   })
 }
 
+test "a trace of the night names the first move that's too long, and not its own" with scenarios {
+  file = telescope([("far", 100.0, 45.0), ("back", 260.0, 45.0)]).replace(`_s": 20`, `_s": 0.001`)
+  with_file(file, () => {
+    expect run_command("trace in.json 2 --night")
+      == refusal("move 1 needs more than 5,000,000 ticks to simulate")
+    expect run_command("trace in.json 2")
+      == refusal("move 2 needs more than 5,000,000 ticks to simulate")
+  })
+}
+
 // The rest have weights in the controller's own steps.
 
 test "every command refuses a weight_steps that's out of range" with scenarios {

@@ -108,7 +108,7 @@ pub fn moves(setup: Setup) -> List<Move> {
       move.number == at + 1
         and move.name == setup.pointings[at].name
         and move.leg == legs(setup)[at]
-        and stop_of(setup, move.leg, setup.pointings[at].exposure_ticks, shapers) returns stop
+        and stop_of(setup, at + 1, move.leg, shapers) returns stop
         and identical(move.outcome, outcome_of(setup, stop, shapers))
     }
   }

@@ -6,14 +6,25 @@ import ./setup { Setup }
 import ./slew { Slew }
 import ./visit { Visit }
 
+// Moves are numbered from 1, in the order of the pointings.
 pub data MoveTooLong { number: Int }
 
 // What a pointing calls for, whichever shaper is used.
 pub type Stop = out_of_reach(AxisName) | in_reach(Visit)
 
-pub fn stop_of(setup: Setup, leg: Leg, exposure: Size, tried: [Candidate]) -> Stop {
+// The visit of move `number`, whose leg is in reach.
+pub fn visit_of(setup: Setup, number: Int, leg: Leg, tried: [Candidate]) -> Visit {
   require is_allowed(setup, leg.from), is_allowed(setup, leg.to)
 
+  exposure = setup.pointings[number - 1].exposure_ticks
+  Visit(Slew(setup, leg, tried), exposure) catch TooLong(_) { fail MoveTooLong { number } }
+}
+
+pub fn stop_of(setup: Setup, number: Int, leg: Leg, tried: [Candidate]) -> Stop {
+  require 1 <= number <= setup.pointings.size
+  require is_allowed(setup, leg.from), is_allowed(setup, leg.to)
+
+  spec exposure = setup.pointings[number - 1].exposure_ticks
   claim if leg.blocked_by is some(axis) {
     succeeds and result is :out_of_reach(blocked) and blocked == axis
   } else if Slew(setup, leg, tried) returns slew and slew.deadline + exposure <= 5_000_000 {
@@ -23,7 +34,7 @@ pub fn stop_of(setup: Setup, leg: Leg, exposure: Size, tried: [Candidate]) -> St
   }
 
   if leg.blocked_by is some(axis) { return :out_of_reach(axis) }
-  :in_reach(Visit(Slew(setup, leg, tried), exposure))
+  :in_reach(visit_of(setup, number, leg, tried))
 }
 
 // Returns a stop for each pointing. It simulates nothing, so a move that's too long is found at
@@ -31,27 +42,18 @@ pub fn stop_of(setup: Setup, leg: Leg, exposure: Size, tried: [Candidate]) -> St
 pub fn stops(setup: Setup, tried: [Candidate]) -> List<Stop> {
   claim if succeeds {
     result.size == setup.pointings.size and every at, stop in result {
-      stop_of(setup, legs(setup)[at], setup.pointings[at].exposure_ticks, tried) returns own
-        and identical(stop, own)
+      stop_of(setup, at + 1, legs(setup)[at], tried) returns own and identical(stop, own)
     }
   }
 
   // It only gives up on a move that's too long to simulate, and names the first.
   claim if fails MoveTooLong { number } {
     1 <= number <= setup.pointings.size and every at in 0..number {
-      (stop_of(setup, legs(setup)[at], setup.pointings[at].exposure_ticks, tried) fails TooLong {})
-        == (at + 1 == number)
+      (stop_of(setup, at + 1, legs(setup)[at], tried) fails _) == (at + 1 == number)
     }
   }
 
   var found = List<Stop>()
-  for at, leg in legs(setup) {
-    stop = stop_of(setup, leg, setup.pointings[at].exposure_ticks, tried) catch TooLong(_) {
-      fail MoveTooLong { number: at + 1 }
-    }
-
-    found.push(stop)
-  }
-
+  for at, leg in legs(setup) { found.push(stop_of(setup, at + 1, leg, tried)) }
   found
 }

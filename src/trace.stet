@@ -1,14 +1,14 @@
 // One move, tick by tick: the command to send, and the error that's simulated.
 import io
 import ./candidate { Candidate, candidates, named }
-import ./motion { Command, TooLong }
+import ./motion { Command }
 import ./night { Survey, mount_after, mount_before }
 import ./plan { compare, moves }
 import ./route { Leg, legs }
 import ./setup { Setup }
 import ./simulation { Simulation }
 import ./slew { Slew }
-import ./stop { MoveTooLong, stops }
+import ./stop { stops, visit_of }
 import ./travel { turn }
 import ./visit { Visit, stays_within }
 
@@ -23,7 +23,8 @@ pub type Trace {
   errors: List<F64>,
 }
 
-fn leg_of(setup: Setup, number: Int) -> Leg {
+// The leg of move `number`, which is refused unless it exists and is in reach.
+fn reachable_leg(setup: Setup, number: Int) -> Leg {
   if not 1 <= number <= setup.pointings.size {
     fail NoTrace {
       reason: "there's no move {number}: the file has {setup.pointings.size.with_noun("pointing")}",
@@ -76,10 +77,9 @@ pub fn Trace.new(setup: Setup, number: Int, shaper_name: Text?) -> Trace {
         and is_tried)
   }
 
-  leg = leg_of(setup, number)
+  leg = reachable_leg(setup, number)
   tried = candidates(setup)
-  exposure = setup.pointings[number - 1].exposure_ticks
-  visit = Visit(Slew(setup, leg, tried), exposure) catch TooLong(_) { fail MoveTooLong { number } }
+  visit = visit_of(setup, number, leg, tried)
   candidate = if shaper_name is some(name) {
     named(tried, name)
   } else {
@@ -128,19 +128,18 @@ pub fn Trace.in_night(setup: Setup, number: Int, shaper_name: Text?) -> Trace {
       == (legs(setup)[number - 1].blocked_by is none and stops(setup, tried) succeeds and is_tried)
   }
 
-  _ = leg_of(setup, number)
+  leg = reachable_leg(setup, number)
   tried = candidates(setup)
+
+  // The stops come before the visit, so that the move that's named as too long is the night's
+  // first.
   all_stops = stops(setup, tried)
+  visit = visit_of(setup, number, leg, tried)
   candidate = if shaper_name is some(name) {
     named(tried, name)
   } else {
     tried[Survey(setup, none).shown_at]
   }
-
-  :in_reach(visit) = all_stops[number - 1] else panic("its leg isn't blocked")
-
-  // Without this step, the search for the claims about the slew gets lost in the night's details.
-  prove Slew(setup, legs(setup)[number - 1], tried) returns slew and slew == visit.slew
 
   mount = mount_before(setup, all_stops, candidate, number - 1)
   (simulation, _) = Simulation.in_night(setup, visit, candidate, mount)
