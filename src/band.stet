@@ -28,11 +28,20 @@ pub fn scales(mode: Mode, error: FrequencyError, shaking: Shaking, slack: F64) -
   List.filled_by(steps + 1, step => 1.0 + error * (pi * F64(step) / F64(steps)).cos())
 }
 
-// Every height gives a degree that's enough, so this search only saves time.
+// The heights that are tried start where even the narrowest band gains little from a greater one,
+// since its degree is down to about 1. They fall by 5% at a time, to about 0.00001. That's below
+// the height at which the least damping still outweighs the growth in a band of ±99.9%.
+const greatest_height = 20.0
+const height_ratio = 0.95
+const height_count = 280
+
+// Every height gives a degree that's enough, so this search only saves time. But other heights
+// would give other frequencies, and so change the errors within the 2%.
 fn least_degree(mode: Mode, error: FrequencyError, shaking: Shaking, slack: F64) -> Size {
   var least = F64.infinity()
-  for step in 0..280 {
-    least = min(least, degree(mode, error, shaking, slack, 20.0 * 0.95.powi(step)))
+  for step in 0..height_count {
+    height = greatest_height * height_ratio.powi(step)
+    least = min(least, degree(mode, error, shaking, slack, height))
   }
 
   least.ceil().to_int(1, 1 << 40) else panic("a move's ticks and counts are limited")

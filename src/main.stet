@@ -65,7 +65,7 @@ fn run(command: Command) -> u8 {
       telescope = read_setup(file)
       survey = Survey(telescope, options.shaper)
       print(report.night_tables(telescope, survey))
-      if survey.nights[survey.shown_at].is_complete() { 0 } else { exit_not_ready }
+      if survey.shown().is_complete() { 0 } else { exit_not_ready }
     }
     :shapers(file) => {
       telescope = read_setup(file)

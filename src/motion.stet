@@ -51,7 +51,8 @@ pub spec fn Drive.allows_widths(self, distance: Int, long: Int, short: Int) -> B
     and @allows_acceleration(distance, long * short)
 }
 
-fn ceil_div(amount: i128, divisor: i128) -> i128 { (amount + divisor - 1) / divisor }
+// Only an Int has `ceil_div` built in, and a distance times a turn and a tick rate needs an i128.
+fn wide_ceil_div(amount: i128, divisor: i128) -> i128 { (amount + divisor - 1) / divisor }
 
 // Returns the widths of the two moving averages that make the quickest move over `distance` counts.
 // It peaks at distance / long counts per tick, and at distance / (long × short) per tick squared.
@@ -66,9 +67,9 @@ fn Drive.widths(self, distance: Size) -> (Int, Int) {
   }
 
   per_second = i128(distance) * turn * @tick_hz
-  least_long = ceil_div(per_second, i128(@max_speed.units) * @travel.counts_per_turn)
+  least_long = wide_ceil_div(per_second, i128(@max_speed.units) * @travel.counts_per_turn)
   least_product =
-    ceil_div(per_second * @tick_hz, i128(@max_acceleration.units) * @travel.counts_per_turn)
+    wide_ceil_div(per_second * @tick_hz, i128(@max_acceleration.units) * @travel.counts_per_turn)
   prove every a in 1..=max_ticks {
     every b in 1..=max_ticks {
       if @allows_widths(distance, a, b) {

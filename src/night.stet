@@ -156,3 +156,10 @@ pub fn Survey.new(setup: Setup, shaper_name: Text?) -> Survey {
   nights = parallel.map(tried, candidate => Night(setup, all_stops, candidate))
   Survey { shown_at: named_at else best_of(nights), nights }
 }
+
+pub fn Survey.shown(self) -> read Night { @nights[@shown_at] }
+
+// The night that the others' time saved is measured against.
+pub fn Survey.unshaped(self) -> read Night {
+  @nights.first_where(night => night.design == :unshaped) else panic("`none` is always tried")
+}

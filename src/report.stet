@@ -64,7 +64,7 @@ fn trial_cells(trial: Trial, tick_hz: Int, take remarks: List<Text>) -> List<Tex
 
 // The shown night's times, and then how each shaper's night compares with the unshaped one.
 pub fn night_tables(setup: Setup, survey: Survey) -> Text {
-  (shown, unshaped) = (survey.nights[survey.shown_at], survey.nights[0])
+  (shown, unshaped) = (survey.shown(), survey.unshaped())
   var times: List<List<Text>> = [["move", "pointing", "start s", "open s", "close s"]]
   for at, slot in shown.slots {
     label: List<Text> = ["{at + 1}", setup.pointings[at].name]

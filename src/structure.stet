@@ -28,6 +28,10 @@ pub fn Mode.strength(self) -> F64 { @coupling.abs() / @frequency_hz.powi(2) }
 // Added to every kick. Without it a still spring decays into subnormal floats, which are very slow.
 const noise_floor = 1e-100
 
+// Added to every mode's slack, which ./band divides by. A file's tolerance may be as small as any
+// float, and without this the quotient would be infinite, as would the number of frequencies.
+const least_slack = 1e-100
+
 // The springs are stepped this many at a time, through this many ticks, which keeps them in the
 // processor's registers. Their extremes are kept in `lanes` columns until all have been stepped.
 const bank_size = 32
@@ -165,7 +169,7 @@ pub data Structure { modes: [Mode], frequency_error: FrequencyError, tick_hz: In
 // which is in counts like the rest (see ./band).
 pub fn Structure.at_rest(self, ticks: Size, kick: F64, tolerance: F64) -> Ringing {
   shaking = Shaking { tick_hz: @tick_hz, ticks, total_kick: kick }
-  slack = slack_share * tolerance / F64(@modes.size) + noise_floor
+  slack = slack_share * tolerance / F64(@modes.size) + least_slack
   banks_by_mode = @modes.map(mode => {
     scales = band.scales(mode, @frequency_error, shaking, slack)
     scales.chunks(bank_size).map(chunk => Bank(mode, chunk, @tick_hz))

@@ -88,6 +88,12 @@ test "ringing that has died away never reaches the floats that are slow" {
   expect errors[5000..].all(error => error < 1e-50 and error.powi(2) >= F64.smallest_normal())
 }
 
+test "a tolerance of next to nothing still calls for a limited number of frequencies" {
+  modes = [Mode { frequency_hz: 2.1, damping_ratio: 0.02 }]
+  structure = Structure { modes, frequency_error: 0.05, tick_hz: 100 }
+  expect structure.errors([-1000.0, 0.0, 0.0], each(1e-305, 0.0)).all(error => 0.0 < error < 2000.0)
+}
+
 test "ringing carries over from one command to the next, across any wait" {
   modes = [
     Mode { frequency_hz: 2.0, damping_ratio: each(0.0, 0.01), coupling: 0.7 },

@@ -452,7 +452,7 @@ test "any telescope's night agrees with a plain model" (
   expose(edit setup, exposures)
 
   survey = Survey(setup, none)
-  best = survey.nights[survey.shown_at]
+  best = survey.shown()
   for at, night in survey.nights {
     expect (best.misses(), best.end, survey.shown_at) <= (night.misses(), night.end, at)
   }
@@ -482,8 +482,7 @@ test "the example's nods are steady in the night, though they aren't on plan's t
       planned_worst = max(planned_worst, as_planned.worst(setup, tick))
     }
 
-    :exposed(start, open, close) =
-      survey.nights[survey.shown_at].slots[at] else panic("it's missed")
+    :exposed(start, open, close) = survey.shown().slots[at] else panic("it's missed")
     rows = printed_rows(Trace.in_night(setup, at + 1, none))
     var if_last = copy as_run
     if_last.add(rows, rows.size)
