@@ -1,5 +1,4 @@
-import ./samples { exposing, telescope }
-import ./setup { parse }
+import ./samples { Star, Telescope, crawling, far, here, low, small }
 import ./shaper { Kind }
 
 fn trial(kind: Kind, ready: Size?, leftover_arcsec: F64) -> Trial {
@@ -8,8 +7,8 @@ fn trial(kind: Kind, ready: Size?, leftover_arcsec: F64) -> Trial {
 
 fn winner(trials: [Trial]) -> Text { Comparison.of(copy trials).best.design.name() }
 
-fn best_shapers(file: Str) -> List<Text> {
-  moves(parse(file)).map(move => {
+fn best_shapers(telescope: Telescope) -> List<Text> {
+  moves(telescope.setup()).map(move => {
     if move.outcome is :planned(comparison) { comparison.best.design.name() } else { "-" }
   })
 }
@@ -29,33 +28,45 @@ test "if none is ready, the quietest wins" {
 }
 
 test "a tighter tolerance or a larger frequency error calls for a longer shaper" {
-  (tolerance, percent, best) =
-    each((5000, 5, "none"), (2, 0, "ZV-1"), (2, 2, "ZVD-1"), (2, 5, "EI-1"), (2, 20, "ZVDD-1"))
-  file = telescope([("star", 200.0, 45.0)])
-    .replace("1296000", "1296000000")  // Coarse counts would shake the mode too.
-    .replace(`_arcsec": 2`, "_arcsec\": {tolerance}")
-    .replace(`percent": 5`, "percent\": {percent}")
-  expect best_shapers(file) == [best]
+  (tolerance_arcsec, percent, best) = each(
+    (5000.0, 5.0, "none"),
+    (2.0, 0.0, "ZV-1"),
+    (2.0, 2.0, "ZVD-1"),
+    (2.0, 5.0, "EI-1"),
+    (2.0, 20.0, "ZVDD-1"),
+  )
+
+  var telescope = Telescope {
+    ..small,
+    tolerance_arcsec,
+    frequency_error_percent: percent,
+    pointings: [Star { azimuth_deg: 200.0, elevation_deg: 45.0 }],
+  }
+
+  // Coarse counts would shake the mode too.
+  telescope.azimuth.counts_per_turn *= 1000
+  telescope.elevation.counts_per_turn *= 1000
+  expect best_shapers(telescope) == [best]
 }
 
 test "planning goes on past a pointing that's out of reach" {
-  planned = moves(parse(telescope([("low", 0.0, 5.0), ("star", 250.0, 45.0)])))
+  star = Star { azimuth_deg: 250.0, elevation_deg: 45.0 }
+  planned = moves(Telescope { ..small, pointings: [low, star] }.setup())
   expect planned.map(move => (move.number, move.is_ready())) == [(1, false), (2, true)]
 }
 
 test "a move that's too long to simulate is named" {
-  file = telescope([("here", 260.0, 45.0), ("far", 100.0, 45.0)]).replace(`_s": 20`, `_s": 0.001`)
-  expect moves(parse(file)) fails MoveTooLong { number: 2 }
+  setup = Telescope { ..crawling, pointings: [here, far] }.setup()
+  expect moves(setup) fails MoveTooLong { number: 2 }
 }
 
 test "the first move that's too long is named, whether by its command or its exposure" {
   (seconds, number) = each((49_990.0, 3), (49_990.01, 2))
-  pointings = [
-    ("low", 0.0, 5.0, 50_000.0),
-    ("here", 260.0, 45.0, seconds),
-    ("far", 100.0, 45.0, 0.0),
-  ]
-  setup = parse(exposing(telescope([]).replace(`_s": 20`, `_s": 0.001`), pointings))
+  setup = Telescope {
+    ..crawling,
+    pointings: [Star { ..low, exposure_s: 50_000.0 }, Star { ..here, exposure_s: seconds }, far],
+  }.setup()
+
   expect stops(setup, candidates(setup)) fails MoveTooLong { number }
   expect moves(setup) fails MoveTooLong { number }
 }

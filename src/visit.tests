@@ -1,11 +1,10 @@
 import ./candidate { candidates }
 import ./route { legs }
-import ./samples { telescope }
-import ./setup { parse }
+import ./samples { Telescope, here, small }
 
 // A move that goes nowhere. Its deadline is tick 1000, and it's watched at least to tick 1051.
 fn staying(exposure: Size) -> Visit {
-  setup = parse(telescope([("here", 260.0, 45.0)])) catch _ { panic("the sample is valid") }
+  setup = Telescope { ..small, pointings: [here] }.setup()
   Visit(Slew(setup, legs(setup)[0], candidates(setup)), exposure)
 }
 
