@@ -89,6 +89,38 @@ pub const lopsided = Telescope {
   },
 }
 
+// The telescope of examples/night.json, without its pointings.
+pub const example = Telescope {
+  tick_hz: 1000,
+  tolerance_arcsec: 0.1,
+  frequency_error_percent: 5.0,
+  max_settle_s: 30.0,
+  azimuth: SampleAxis {
+    counts_per_turn: 1 << 28,
+    min_deg: -270.0,
+    max_deg: 270.0,
+    start_deg: 180.0,
+    max_speed_deg_s: 2.0,
+    max_acceleration_deg_s2: 1.0,
+    modes: [
+      SampleMode { frequency_hz: 2.1, damping_ratio: 0.02, coupling: 0.7 },
+      SampleMode { frequency_hz: 5.6, damping_ratio: 0.015, coupling: 0.2 },
+    ],
+  },
+  elevation: SampleAxis {
+    counts_per_turn: 1 << 28,
+    min_deg: 15.0,
+    max_deg: 89.5,
+    start_deg: 60.0,
+    max_speed_deg_s: 1.0,
+    max_acceleration_deg_s2: 0.5,
+    modes: [
+      SampleMode { frequency_hz: 3.3, damping_ratio: 0.02, coupling: 0.6 },
+      SampleMode { frequency_hz: 7.9, damping_ratio: 0.01, coupling: 0.25 },
+    ],
+  },
+}
+
 pub fn telescope(pointings: [(Str, F64, F64)]) -> Text {
   listed = pointings.map(((name, azimuth, elevation)) => {
     "\{\"name\": \"{name}\", \"azimuth_deg\": {azimuth}, \"elevation_deg\": {elevation}}"
