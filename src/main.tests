@@ -3,29 +3,37 @@ import csv
 import server/scenarios { CommandResult, run_command }
 import ./model { Row }
 import ./samples {
-  Settings, close_modes, example_azimuth, example_elevation, in_steps, one_night, one_star,
-  telescope,
+  SampleAxis, SampleMode, Star, Telescope, close_modes, crawling, example, far, here, low, near,
+  nods, small,
 }
 
-fn with_file(contents: Str, scene: fn()) {
-  scenarios.run(main, autostart: false, files: [("in.json", contents)], scene)
+// Runs the scene on a machine that has this telescope as in.json.
+fn with_file(telescope: Telescope, scene: fn()) {
+  scenarios.run(main, autostart: false, files: [("in.json", telescope.text())], scene)
 }
+
+fn with_no_file(scene: fn()) { scenarios.run(main, autostart: false, scene) }
 
 fn refusal(message: Str) -> CommandResult {
   CommandResult { exit_code: 2, stderr: "slew: {message}\n" }
 }
 
 test "plan prints a row for each move, from a file or from standard input" with scenarios {
-  file = telescope([("near", 250.0, 48.0), ("across", 280.0, 48.0)])
+  telescope = Telescope {
+    ..small,
+    pointings: [near, Star { name: "across", azimuth_deg: 280.0, elevation_deg: 48.0 }],
+  }
+
   table_text = """
     move  pointing   azimuth       turn  elevation  shaper  command s  ready s
        1  near      250.0000   -10.0000    48.0000  ZVD-1       2.660    2.550
        2  across    -80.0000  -330.0000    48.0000  EI-1       19.160   19.060  long way, for the cables
     """
 
-  with_file(file, () => {
+  with_file(telescope, () => {
     expect run_command("plan in.json") == CommandResult { stdout: table_text + "\n" }
-    expect run_command("plan -", input: file) == CommandResult { stdout: table_text + "\n" }
+    expect run_command("plan -", input: telescope.text())
+      == CommandResult { stdout: table_text + "\n" }
   })
 }
 
@@ -39,26 +47,35 @@ test "--all lists the shapers that lost" with scenarios {
                                                    ZVDD-1      2.890    3.980
     """
 
-  with_file(telescope([("near", 250.0, 48.0)]), () => {
+  with_file(Telescope { ..small, pointings: [near] }, () => {
     expect run_command("plan in.json --all") == CommandResult { stdout: table_text + "\n" }
   })
 }
 
 test "a move that's out of reach or never ready makes the exit code 1" with scenarios {
-  with_file("", () => {
-    low = run_command("plan -", input: telescope([("low", 250.0, 5.0)]))
-    expect low.exit_code == 1 and low.stdout.contains("past the elevation limits")
+  with_no_file(() => {
+    too_low = Telescope { ..small, pointings: [Star { ..near, name: "low", elevation_deg: 5.0 }] }
+    blocked = run_command("plan -", input: too_low.text())
+    expect blocked.exit_code == 1 and blocked.stdout.contains("past the elevation limits")
 
-    strict = telescope([("near", 250.0, 48.0)]).replace(`_arcsec": 2`, `_arcsec": 0.001`)
-    shaky = run_command("plan -", input: strict)
+    strict = Telescope { ..small, tolerance_arcsec: 0.001, pointings: [near] }
+    shaky = run_command("plan -", input: strict.text())
     expect shaky.exit_code == 1 and shaky.stdout.contains("not ready: ")
   })
 }
 
 test "one such move is enough, and the others are still shown" with scenarios {
-  file = telescope([("behind", 300.0, 45.0), ("here", 260.0, 45.0), ("long", 10.0, 45.0)])
-    .replace("-270", "0")
-    .replace(`_arcsec": 2`, `_arcsec": 0.001`)
+  telescope = Telescope {
+    ..small,
+    tolerance_arcsec: 0.001,
+    azimuth: SampleAxis { ..small.azimuth, min_deg: 0.0 },
+    pointings: [
+      Star { name: "behind", azimuth_deg: 300.0, elevation_deg: 45.0 },
+      here,
+      Star { name: "long", azimuth_deg: 10.0, elevation_deg: 45.0 },
+    ],
+  }
+
   table_text = """
     move  pointing   azimuth       turn  elevation  shaper  command s  ready s
        1  behind           -          -          -  -               -        -  past the azimuth limits
@@ -66,55 +83,70 @@ test "one such move is enough, and the others are still shown" with scenarios {
        3  long       10.0000  -250.0000    45.0000  EI-1       15.160        -  long way, for the cables; not ready
     """
 
-  with_file(file, () => {
+  with_file(telescope, () => {
     listed = run_command("plan in.json")
     expect listed.exit_code == 1 and listed.stdout.starts_with(table_text)
   })
 }
 
 test "a move is ready if its best shaper is, though the others aren't" with scenarios {
-  with_file(telescope([("near", 250.0, 48.0)]).replace(`settle_s": 10`, `settle_s": 0`), () => {
+  with_file(Telescope { ..small, max_settle_s: 0.0, pointings: [near] }, () => {
     listed = run_command("plan in.json --all")
     expect listed.exit_code == 0 and listed.stdout.count("not ready") == 3
   })
 }
 
 test "--all lists the shapers that tied too" with scenarios {
-  with_file(telescope([("here", 260.0, 45.0)]), () => {
+  with_file(Telescope { ..small, pointings: [here] }, () => {
     expect run_command("plan in.json --all").stdout.count(" 0.000    0.000\n") == 5
   })
 }
 
 test "bad input is explained, with exit code 2" with scenarios {
-  file = telescope([("far", 100.0, 45.0)])
-  with_file(file.replace("260", "300"), () => {
+  telescope = Telescope {
+    ..small,
+    azimuth: SampleAxis { ..small.azimuth, start_deg: 300.0 },
+    pointings: [far],
+  }
+
+  with_file(telescope, () => {
     expect run_command("plan in.json")
       == refusal("azimuth.start_deg: must be from min_deg to max_deg")
     expect run_command("plan gone") == refusal(`"gone": no such file or folder`)
-    expect run_command("plan -", input: file.replace(`_s": 20`, `_s": 0.001`))
+    expect run_command("plan -", input: Telescope { ..crawling, pointings: [far] }.text())
       == refusal("move 1 needs more than 5,000,000 ticks to simulate")
     expect run_command("plan").exit_code == 2
   })
 }
 
-fn lightly_damped(error_percent: Int, damping: F64) -> Text {
-  one_star(
-    Settings { tick_hz: 100, tolerance: 0.05, error_percent },
-    (1 << 26, [(1.9, 0.01, 0.7)]),
-    (1 << 28, [(2.8, damping, 0.6)]),
-    (180.0, 50.8),
-  )
+fn lightly_damped(error_percent: F64, damping: F64) -> Telescope {
+  Telescope {
+    ..example,
+    tick_hz: 100,
+    tolerance_arcsec: 0.05,
+    frequency_error_percent: error_percent,
+    azimuth: SampleAxis {
+      ..example.azimuth,
+      counts_per_turn: 1 << 26,
+      modes: [SampleMode { frequency_hz: 1.9, damping_ratio: 0.01, coupling: 0.7 }],
+    },
+    elevation: SampleAxis {
+      ..example.elevation,
+      modes: [SampleMode { frequency_hz: 2.8, damping_ratio: damping, coupling: 0.6 }],
+    },
+    pointings: [Star { azimuth_deg: 180.0, elevation_deg: 50.8 }],
+  }
 }
 
 // Checks all that `plan` prints for a file with one move.
-fn expect_plan(file: Str, cells: Str) {
-  listed = run_command("plan -", input: file)
+fn expect_plan(telescope: Telescope, cells: Str) {
+  listed = run_command("plan -", input: telescope.text())
   expect listed.exit_code == 0 and listed.stdout.lines().size == 2
   expect listed.stdout.lines()[1].words().list().join(" ") == "1 star {cells}"
 }
 
 test "every command refuses damping under 0.001 with a frequency error" with scenarios {
-  with_file(lightly_damped(10, 0.0009), () => {
+  with_file(lightly_damped(error_percent: 10.0, damping: 0.0009), () => {
     for command in ["plan in.json", "night in.json", "shapers in.json", "trace in.json 1"] {
       expect run_command(command) == refusal(
         "elevation.modes[0].damping_ratio: must be at least 0.001, unless frequency_error_percent is 0"
@@ -124,13 +156,12 @@ test "every command refuses damping under 0.001 with a frequency error" with sce
 }
 
 // Two pointings, of which the second is exposed for this many seconds.
-fn second_exposed_for(seconds: Str) -> Text {
-  telescope([("near", 250.0, 48.0), ("back", 260.0, 45.0)])
-    .replace(`"back"`, "\"back\", \"exposure_s\": {seconds}")
+fn second_exposed_for(seconds: F64) -> Telescope {
+  Telescope { ..small, pointings: [near, Star { ..here, name: "back", exposure_s: seconds }] }
 }
 
 test "every command refuses an exposure that's negative or too long" with scenarios {
-  (seconds, reason) = each(("-1", "can't be negative"), ("50001", "is more than 5,000,000 ticks"))
+  (seconds, reason) = each((-1.0, "can't be negative"), (50_001.0, "is more than 5,000,000 ticks"))
   with_file(second_exposed_for(seconds), () => {
     for command in ["plan in.json", "night in.json", "shapers in.json", "trace in.json 1"] {
       expect run_command(command) == refusal("pointings[1].exposure_s: {reason}")
@@ -139,95 +170,153 @@ test "every command refuses an exposure that's negative or too long" with scenar
 }
 
 test "an exposure changes no list of shapers, and no other move's trace" with scenarios {
-  with_file("", () => {
+  with_no_file(() => {
     for command in ["shapers -", "trace - 1"] {
-      unexposed = run_command(command, input: second_exposed_for("0"))
+      unexposed = run_command(command, input: second_exposed_for(0.0).text())
       expect unexposed.exit_code == 0
-      expect run_command(command, input: second_exposed_for("50000")) == unexposed
+      expect run_command(command, input: second_exposed_for(50_000.0).text()) == unexposed
     }
   })
 }
 
 // Move 2 is watched to 13.4 s anyway, and its deadline is at 12.89 s.
 test "an exposure that's over by the slew's last tick changes no plan or trace" with scenarios {
-  with_file("", () => {
+  with_no_file(() => {
     for command in ["plan - --all", "trace - 2"] {
-      unexposed = run_command(command, input: second_exposed_for("0"))
+      unexposed = run_command(command, input: second_exposed_for(0.0).text())
       expect unexposed.exit_code == 0
-      expect run_command(command, input: second_exposed_for("0.51")) == unexposed
+      expect run_command(command, input: second_exposed_for(0.51).text()) == unexposed
     }
   })
 }
 
 test "with no frequency error, an undamped mode is planned" with scenarios {
-  with_file("", () => {
-    expect_plan(lightly_damped(0, 0.0), "180.0000 0.0000 50.8000 ZVD-1 11.750 11.700")
+  with_no_file(() => {
+    expect_plan(
+      lightly_damped(error_percent: 0.0, damping: 0.0),
+      "180.0000 0.0000 50.8000 ZVD-1 11.750 11.700",
+    )
   })
 }
 
-// In each of these, a quicker shaper is steady at most frequencies in the band, but not at all.
+// On each of the next telescopes, a quicker shaper is steady at most frequencies in the band, but
+// not at all of them.
+const slow_azimuth_mode = Telescope {
+  ..example,
+  tick_hz: 50,
+  tolerance_arcsec: 0.2,
+  frequency_error_percent: 10.0,
+  max_settle_s: 20.0,
+  azimuth: SampleAxis {
+    ..example.azimuth,
+    modes: [
+      SampleMode { frequency_hz: 1.4, damping_ratio: 0.005, coupling: 0.7 },
+      SampleMode { frequency_hz: 4.5, damping_ratio: 0.005, coupling: 0.2 },
+    ],
+  },
+  elevation: SampleAxis {
+    ..example.elevation,
+    counts_per_turn: 1 << 26,
+    modes: [
+      SampleMode { frequency_hz: 3.8, damping_ratio: 0.001, coupling: 0.6 },
+      SampleMode { frequency_hz: 6.2, damping_ratio: 0.005, coupling: 0.25 },
+    ],
+  },
+  pointings: [Star { azimuth_deg: 180.0, elevation_deg: 51.9 }],
+}
+
+const ringing_second_modes = Telescope {
+  ..example,
+  tick_hz: 100,
+  tolerance_arcsec: 0.2,
+  frequency_error_percent: 10.0,
+  azimuth: SampleAxis {
+    ..example.azimuth,
+    modes: [
+      SampleMode { frequency_hz: 2.4, damping_ratio: 0.005, coupling: 0.7 },
+      SampleMode { frequency_hz: 4.9, damping_ratio: 0.001, coupling: 0.2 },
+    ],
+  },
+  elevation: SampleAxis {
+    ..example.elevation,
+    counts_per_turn: 1 << 24,
+    modes: [
+      SampleMode { frequency_hz: 3.3, damping_ratio: 0.01, coupling: 0.6 },
+      SampleMode { frequency_hz: 5.6, damping_ratio: 0.002, coupling: 0.25 },
+    ],
+  },
+  pointings: [Star { azimuth_deg: 196.4, elevation_deg: 50.9 }],
+}
+
+const coarse_elevation = Telescope {
+  ..example,
+  tick_hz: 50,
+  frequency_error_percent: 10.0,
+  azimuth: SampleAxis {
+    ..example.azimuth,
+    modes: [
+      SampleMode { frequency_hz: 2.3, damping_ratio: 0.002, coupling: 0.7 },
+      SampleMode { frequency_hz: 7.0, damping_ratio: 0.005, coupling: 0.2 },
+    ],
+  },
+  elevation: SampleAxis {
+    ..example.elevation,
+    counts_per_turn: 1 << 24,
+    modes: [
+      SampleMode { frequency_hz: 4.2, damping_ratio: 0.01, coupling: 0.6 },
+      SampleMode { frequency_hz: 7.0, damping_ratio: 0.002, coupling: 0.25 },
+    ],
+  },
+  pointings: [Star { azimuth_deg: 180.0, elevation_deg: 57.8 }],
+}
+
 test "the best shaper is the one that's soonest ready across the whole band" with scenarios {
-  (file, cells) = each(
+  (telescope, cells) = each(
+    (slow_azimuth_mode, "180.0000 0.0000 51.9000 ZV-2 10.500 10.440"),
     (
-      one_star(
-        Settings { tick_hz: 50, tolerance: 0.2, settle_s: 20 },
-        (1 << 28, [(1.4, 0.005, 0.7), (4.5, 0.005, 0.2)]),
-        (1 << 26, [(3.8, 0.001, 0.6), (6.2, 0.005, 0.25)]),
-        (180.0, 51.9),
-      ),
-      "180.0000 0.0000 51.9000 ZV-2 10.500 10.440",
+      lightly_damped(error_percent: 10.0, damping: 0.002),
+      "180.0000 0.0000 50.8000 ZVDD-1 11.930 11.860",
     ),
-    (lightly_damped(10, 0.002), "180.0000 0.0000 50.8000 ZVDD-1 11.930 11.860"),
-    (
-      one_star(
-        Settings { tick_hz: 100, tolerance: 0.2 },
-        (1 << 28, [(2.4, 0.005, 0.7), (4.9, 0.001, 0.2)]),
-        (1 << 24, [(3.3, 0.01, 0.6), (5.6, 0.002, 0.25)]),
-        (196.4, 50.9),
-      ),
-      "196.4000 +16.4000 50.9000 EI-2 11.770 11.680",
-    ),
-    (
-      one_star(
-        Settings { tick_hz: 50, tolerance: 0.1 },
-        (1 << 28, [(2.3, 0.002, 0.7), (7.0, 0.005, 0.2)]),
-        (1 << 24, [(4.2, 0.01, 0.6), (7.0, 0.002, 0.25)]),
-        (180.0, 57.8),
-      ),
-      "180.0000 0.0000 57.8000 ZVD-2 4.760 7.000",
-    ),
+    (ringing_second_modes, "196.4000 +16.4000 50.9000 EI-2 11.770 11.680"),
+    (coarse_elevation, "180.0000 0.0000 57.8000 ZVD-2 4.760 7.000"),
   )
 
-  with_file("", () => expect_plan(file, cells))
+  with_no_file(() => expect_plan(telescope, cells))
 }
 
 test "the example's dither and its long way round are planned at 100 Hz" with scenarios {
   set_time_limit(120s)
-  file = one_star(
-    Settings { tick_hz: 100, tolerance: 0.1, error_percent: 5 },
-    (1 << 28, [(2.1, 0.02, 0.7), (5.6, 0.015, 0.2)]),
-    (1 << 28, [(3.3, 0.02, 0.6), (7.9, 0.01, 0.25)]),
-    (288.9, 61.4),
-  )
-    .replace(`"start_deg": 180`, `"start_deg": 251.29`)
-    .replace(`"start_deg": 60`, `"start_deg": 39.7`)
-    .replace(`"star"`, `"dither", "azimuth_deg": 251.3, "elevation_deg": 39.7}, {"name": "Vega"`)
+  telescope = Telescope {
+    ..example,
+    tick_hz: 100,
+    azimuth: SampleAxis { ..example.azimuth, start_deg: 251.29 },
+    elevation: SampleAxis { ..example.elevation, start_deg: 39.7 },
+    pointings: [
+      Star { name: "dither", azimuth_deg: 251.3, elevation_deg: 39.7 },
+      Star { name: "Vega", azimuth_deg: 288.9, elevation_deg: 61.4 },
+    ],
+  }
+
   table_text = """
     move  pointing   azimuth       turn  elevation  shaper  command s  ready s
        1  dither    251.3000    +0.0100    39.7000  EI-1        0.860    0.920
        2  Vega      -71.1000  -322.4000    61.4000  EI-1      163.870  163.820  long way, for the cables
     """
 
-  with_file(file, () => {
+  with_file(telescope, () => {
     expect run_command("plan in.json") == CommandResult { stdout: table_text + "\n" }
   })
 }
 
 // README.md gives this move, which goes 18% over the tolerance between ticks.
 test "a slow controller's move is judged only at its ticks" with scenarios {
-  settings = Settings { tick_hz: 20, tolerance: 0.1, error_percent: 5 }
-  file = one_night(settings, example_azimuth, example_elevation, [("star", 181.78, 61.27, 0.0)])
-  with_file("", () => expect_plan(file, "181.7800 +1.7800 61.2700 EI-1 3.600 3.700"))
+  telescope = Telescope {
+    ..example,
+    tick_hz: 20,
+    pointings: [Star { azimuth_deg: 181.78, elevation_deg: 61.27 }],
+  }
+
+  with_no_file(() => expect_plan(telescope, "181.7800 +1.7800 61.2700 EI-1 3.600 3.700"))
 }
 
 // ZV's first weight is 1 / (1 + exp(-ζπ / √(1 - ζ²))), and its delay is half a period.
@@ -242,7 +331,7 @@ test "shapers lists each axis's delays and weights" with scenarios {
     ZV-1    elevation           15  0.476445
     """
 
-  with_file(telescope([]), () => {
+  with_file(small, () => {
     listed = run_command("shapers in.json")
     expect listed.exit_code == 0 and listed.stdout.starts_with(first_rows)
     expect listed.stdout.lines().size == 1 + 2 * (1 + 2 + 3 + 3 + 4)
@@ -254,7 +343,12 @@ fn traced_rows(arguments: Str) -> List<Row> {
 }
 
 test "a trace goes the long way, ends on its counts, and is ready when plan says" with scenarios {
-  with_file(telescope([("near", 250.0, 48.0), ("across", 280.0, 50.0)]), () => {
+  telescope = Telescope {
+    ..small,
+    pointings: [near, Star { name: "across", azimuth_deg: 280.0, elevation_deg: 50.0 }],
+  }
+
+  with_file(telescope, () => {
     rows = traced_rows("2")
     expect rows[0].azimuth_count == 250 * 3600 and rows[0].elevation_count == 48 * 3600
     expect rows.all(row => -80 * 3600 <= row.azimuth_count <= 250 * 3600)
@@ -268,14 +362,14 @@ test "a trace goes the long way, ends on its counts, and is ready when plan says
 }
 
 test "--shaper traces one that lost" with scenarios {
-  with_file(telescope([("near", 250.0, 48.0)]), () => {
+  with_file(Telescope { ..small, pointings: [near] }, () => {
     expect traced_rows("1 --shaper zv-1").last_where(row => row.error_arcsec > 2.0)?.tick == 913
   })
 }
 
 test "a trace of something that isn't there is refused" with scenarios {
   command = each("trace in.json", "trace --night in.json")
-  with_file(telescope([("near", 250.0, 48.0), ("low", 0.0, 5.0)]), () => {
+  with_file(Telescope { ..small, pointings: [near, low] }, () => {
     for number in [0, 3, Int.min_value()] {
       expect run_command("{command} {number}")
         == refusal("there's no move {number}: the file has 2 pointings")
@@ -289,23 +383,33 @@ test "a trace of something that isn't there is refused" with scenarios {
 
 test "a trace names the azimuth's limits, or a move that's too long" with scenarios {
   command = each("trace in.json", "trace --night in.json")
-  file = telescope([("behind", 300.0, 45.0), ("far", 100.0, 45.0)])
-    .replace("-270", "0")
-    .replace(`_s": 20`, `_s": 0.001`)
-  with_file(file, () => {
+  telescope = Telescope {
+    ..crawling,
+    azimuth: SampleAxis { ..crawling.azimuth, min_deg: 0.0 },
+    pointings: [Star { name: "behind", azimuth_deg: 300.0, elevation_deg: 45.0 }, far],
+  }
+
+  with_file(telescope, () => {
     expect run_command("{command} 1") == refusal("move 1 is past the azimuth limits")
     expect run_command("{command} 2")
       == refusal("move 2 needs more than 5,000,000 ticks to simulate")
   })
 }
 
-fn expect_printed(command: Str, file: Str, lines: Str) {
-  with_file(file, () => {
+fn expect_printed(command: Str, telescope: Telescope, lines: Str) {
+  with_file(telescope, () => {
     expect run_command(command) == CommandResult { stdout: "{lines}\n" }
   })
 }
 
 test "plan names no shaper whose ringing comes back during the exposure" with scenarios {
+  telescope = Telescope {
+    ..close_modes,
+    pointings: [
+      Star { name: "dither", azimuth_deg: 180.007, elevation_deg: 60.0, exposure_s: 30.0 },
+    ],
+  }
+
   table_text = """
     move  pointing   azimuth     turn  elevation  shaper  command s  ready s
        1  dither    180.0070  +0.0070    60.0000  ZV-2        0.835    0.790
@@ -319,17 +423,20 @@ test "plan names no shaper whose ringing comes back during the exposure" with sc
                                                   ZVDD-2      1.785    1.655
     """
 
-  expect_printed("plan in.json --all", close_modes([("dither", 180.007, 60.0, 30.0)]), table_text)
+  expect_printed("plan in.json --all", telescope, table_text)
 }
 
 // Under ZVD-1, the image first strays 6.965 s after it's ready.
 test "plan watches each pointing's own exposure, up to and including its close" with scenarios {
-  file = close_modes([
-    ("none", 180.007, 60.0, 0.0),
-    ("short", 180.0, 60.0, 6.96),
-    ("long", 180.007, 60.0, 6.965),
-    ("up", 180.0, 60.0, 6.961),
-  ])
+  telescope = Telescope {
+    ..close_modes,
+    pointings: [
+      Star { name: "none", azimuth_deg: 180.007, elevation_deg: 60.0, exposure_s: 0.0 },
+      Star { name: "short", azimuth_deg: 180.0, elevation_deg: 60.0, exposure_s: 6.96 },
+      Star { name: "long", azimuth_deg: 180.007, elevation_deg: 60.0, exposure_s: 6.965 },
+      Star { name: "up", azimuth_deg: 180.0, elevation_deg: 60.0, exposure_s: 6.961 },
+    ],
+  }
 
   table_text = """
     move  pointing   azimuth     turn  elevation  shaper  command s  ready s
@@ -339,15 +446,31 @@ test "plan watches each pointing's own exposure, up to and including its close" 
        4  up        180.0000  -0.0070    60.0000  ZV-2        0.835    0.790
     """
 
-  expect_printed("plan in.json", file, table_text)
+  expect_printed("plan in.json", telescope, table_text)
+}
+
+// A telescope whose traces are short enough to write out. A count is one arcsecond.
+const ten_hertz = Telescope {
+  ..example,
+  tick_hz: 10,
+  tolerance_arcsec: 10.0,
+  frequency_error_percent: 0.0,
+  max_settle_s: 0.0,
+  azimuth: SampleAxis {
+    ..example.azimuth,
+    counts_per_turn: 1_296_000,
+    ramp_s: 0.0,
+    modes: [SampleMode { frequency_hz: 1.0, damping_ratio: 0.05, coupling: 0.7 }],
+  },
+  elevation: SampleAxis { ..example.elevation, counts_per_turn: 1_296_000, modes: [] },
 }
 
 // It's ready at tick 6, and its exposure is 25 ticks.
 test "a trace runs to the exposure's close" with scenarios {
-  settings = Settings { tick_hz: 10, tolerance: 10.0, error_percent: 0, settle_s: 0 }
-  file = one_night(settings, [(1.0, 0.05, 0.7)], [], [("B", 180.02, 60.0, 2.41)])
-    .replace("268435456", "1296000")
-    .replace(`_s2": 1,`, `_s2": 1, "ramp_s": 0,`)
+  telescope = Telescope {
+    ..ten_hertz,
+    pointings: [Star { name: "B", azimuth_deg: 180.02, elevation_deg: 60.0, exposure_s: 2.41 }],
+  }
 
   rows = """
     tick,azimuth_count,elevation_count,error_arcsec
@@ -385,18 +508,19 @@ test "a trace runs to the exposure's close" with scenarios {
     31,648072,216000,0.098333
     """
 
-  expect_printed("trace in.json 1", file, rows)
+  expect_printed("trace in.json 1", telescope, rows)
 }
 
 test "plan refuses a move that's too long with its exposure, and so does its trace" with scenarios {
-  file = one_night(
-    Settings { tick_hz: 1000, tolerance: 0.1, error_percent: 5 },
-    example_azimuth,
-    example_elevation,
-    [("dither", 180.01, 60.0, 1.0), ("deep", 180.0, 60.0, 4990.0)],
-  )
+  telescope = Telescope {
+    ..example,
+    pointings: [
+      Star { name: "dither", azimuth_deg: 180.01, elevation_deg: 60.0, exposure_s: 1.0 },
+      Star { name: "deep", azimuth_deg: 180.0, elevation_deg: 60.0, exposure_s: 4990.0 },
+    ],
+  }
 
-  with_file(file, () => {
+  with_file(telescope, () => {
     for command in ["plan in.json", "trace in.json 2", "trace in.json 2 --shaper none"] {
       expect run_command(command) == refusal("move 2 needs more than 5,000,000 ticks to simulate")
     }
@@ -407,41 +531,45 @@ test "plan refuses a move that's too long with its exposure, and so does its tra
 
 // The 99 moves before Vega would take minutes to simulate, which is far past the test's time limit.
 test "plan refuses at once, however late in the list a move is too long" with scenarios {
-  three: List<(Str, F64, F64, F64)> = [
-    ("Altair", 204.6, 58.1, 30.0),
-    ("Altair dither", 204.61, 58.1, 30.0),
-    ("Rasalhague", 251.3, 39.7, 60.0),
+  three = [
+    Star { name: "Altair", azimuth_deg: 204.6, elevation_deg: 58.1, exposure_s: 30.0 },
+    Star { name: "Altair dither", azimuth_deg: 204.61, elevation_deg: 58.1, exposure_s: 30.0 },
+    Star { name: "Rasalhague", azimuth_deg: 251.3, elevation_deg: 39.7, exposure_s: 60.0 },
   ]
 
-  last = each(("Vega", 288.9, 61.4, 10.0), ("deep", 251.3, 39.7, 490.0))
-  file = one_night(
-    Settings { tick_hz: 10_000, tolerance: 0.1, error_percent: 5 },
-    example_azimuth,
-    example_elevation,
-    List.filled_by(100, at => if at < 99 { three[at % 3] } else { last }),
-  ).replace(`_deg_s": 2`, `_deg_s": 0.5`)
+  last = each(
+    Star { name: "Vega", azimuth_deg: 288.9, elevation_deg: 61.4, exposure_s: 10.0 },
+    Star { name: "deep", azimuth_deg: 251.3, elevation_deg: 39.7, exposure_s: 490.0 },
+  )
 
-  with_file(file, () => {
+  telescope = Telescope {
+    ..example,
+    tick_hz: 10_000,
+    azimuth: SampleAxis { ..example.azimuth, max_speed_deg_s: 0.5 },
+    pointings: List.filled_by(100, at => if at < 99 { three[at % 3] } else { last }),
+  }
+
+  with_file(telescope, () => {
     expect run_command("plan in.json")
       == refusal("move 100 needs more than 5,000,000 ticks to simulate")
   })
 }
 
 test "an angle that shows as zero has no sign" with scenarios {
-  file = one_night(
-    Settings { tick_hz: 100, tolerance: 0.1, error_percent: 0 },
-    example_azimuth,
-    example_elevation,
-    [
-      ("a", -0.00001, -0.00001, 0.0),
-      ("b", 0.0, 0.0, 0.0),
-      ("c", -0.00006, -0.00006, 0.0),
-      ("d", 359.99996, 0.0, 0.0),
-      ("e", 0.00004, 0.0, 0.0),
+  telescope = Telescope {
+    ..example,
+    tick_hz: 100,
+    frequency_error_percent: 0.0,
+    azimuth: SampleAxis { ..example.azimuth, start_deg: 0.0 },
+    elevation: SampleAxis { ..example.elevation, min_deg: -5.0, start_deg: 0.0 },
+    pointings: [
+      Star { name: "a", azimuth_deg: -0.00001, elevation_deg: -0.00001 },
+      Star { name: "b", azimuth_deg: 0.0, elevation_deg: 0.0 },
+      Star { name: "c", azimuth_deg: -0.00006, elevation_deg: -0.00006 },
+      Star { name: "d", azimuth_deg: 359.99996, elevation_deg: 0.0 },
+      Star { name: "e", azimuth_deg: 0.00004, elevation_deg: 0.0 },
     ],
-  )
-    .replace(`"start_deg": 180`, `"start_deg": 0`)
-    .replace(`15, "max_deg": 89.5, "start_deg": 60`, `-5, "max_deg": 89.5, "start_deg": 0`)
+  }
 
   table_text = """
     move  pointing  azimuth     turn  elevation  shaper  command s  ready s
@@ -452,24 +580,26 @@ test "an angle that shows as zero has no sign" with scenarios {
        5  e          0.0000  +0.0001     0.0000  ZV-1        0.440    0.260
     """
 
-  expect_printed("plan in.json", file, table_text)
+  expect_printed("plan in.json", telescope, table_text)
 }
 
-fn expect_night(file: Str, tables: Str) { expect_printed("night in.json", file, tables) }
+fn expect_night(telescope: Telescope, tables: Str) {
+  expect_printed("night in.json", telescope, tables)
+}
 
 test "night shows the best shaper's times, and what each shaper saves" with scenarios {
-  file = one_night(
-    Settings { tick_hz: 100, tolerance: 0.1, error_percent: 0 },
-    example_azimuth,
-    example_elevation,
-    [
-      ("Altair", 204.6, 58.1, 30.0),
-      ("nod", 204.61, 58.1, 1.0),
-      ("back", 204.6, 58.1, 1.0),
-      ("nod", 204.61, 58.1, 0.254),
-      ("Vega", 288.9, 61.4, 60.0),
+  telescope = Telescope {
+    ..example,
+    tick_hz: 100,
+    frequency_error_percent: 0.0,
+    pointings: [
+      Star { name: "Altair", azimuth_deg: 204.6, elevation_deg: 58.1, exposure_s: 30.0 },
+      Star { name: "nod", azimuth_deg: 204.61, elevation_deg: 58.1, exposure_s: 1.0 },
+      Star { name: "back", azimuth_deg: 204.6, elevation_deg: 58.1, exposure_s: 1.0 },
+      Star { name: "nod", azimuth_deg: 204.61, elevation_deg: 58.1, exposure_s: 0.254 },
+      Star { name: "Vega", azimuth_deg: 288.9, elevation_deg: 61.4, exposure_s: 60.0 },
     ],
-  )
+  }
 
   tables = """
     move  pointing  start s   open s  close s
@@ -491,21 +621,17 @@ test "night shows the best shaper's times, and what each shaper saves" with scen
     ZVDD-2       0  255.070   84.250
     """
 
-  expect_night(file, tables)
-}
-
-// The example's telescope with no frequency error, nodding between exposures of these lengths.
-fn nods(tick_hz: Int, exposures: [F64]) -> Text {
-  names = ["a", "b", "c", "d", "e"]
-  pointings = List.filled_by(exposures.size, at => {
-    (names[at], if at % 2 == 0 { 180.01 } else { 180.0 }, 60.0, exposures[at])
-  })
-
-  settings = Settings { tick_hz, tolerance: 0.1, error_percent: 0 }
-  one_night(settings, example_azimuth, example_elevation, pointings)
+  expect_night(telescope, tables)
 }
 
 test "a slow controller gives an exposure all the time that it asks for" with scenarios {
+  telescope = Telescope {
+    ..example,
+    tick_hz: 20,
+    frequency_error_percent: 0.0,
+    pointings: nods([0.12, 0.02, 0.1, 0.0]),
+  }
+
   tables = """
     move  pointing  start s  open s  close s
        1  a           0.000   0.800    0.950
@@ -525,11 +651,18 @@ test "a slow controller gives an exposure all the time that it asks for" with sc
     ZVDD-2       0   31.400   45.100
     """
 
-  expect_night(nods(20, [0.12, 0.02, 0.1, 0.0]), tables)
+  expect_night(telescope, tables)
 }
 
 // As floats, 0.07, 0.55 and 1.1 times 100 each come to a little over a whole number.
 test "an exposure gets another tick for its ninth decimal, but not for its tenth" with scenarios {
+  telescope = Telescope {
+    ..example,
+    tick_hz: 100,
+    frequency_error_percent: 0.0,
+    pointings: nods([0.07, 0.55, 1.1, 0.070000001, 0.0700000001]),
+  }
+
   tables = """
     move  pointing  start s  open s  close s
        1  a           0.000   0.790    0.860
@@ -550,16 +683,30 @@ test "an exposure gets another tick for its ninth decimal, but not for its tenth
     ZVDD-2       0   16.780   81.440
     """
 
-  expect_night(nods(100, [0.07, 0.55, 1.1, 0.070000001, 0.0700000001]), tables)
+  expect_night(telescope, tables)
 }
 
 test "ringing carries over at every frequency in the band" with scenarios {
-  file = one_night(
-    Settings { tick_hz: 50, tolerance: 0.3, settle_s: 20 },
-    [(2.3, 0.05, 0.7)],
-    [(3.4, 0.04, 0.6)],
-    [("B", 180.05, 60.0, 0.6), ("A", 180.0, 60.0, 0.6), ("C", 180.05, 60.05, 0.6)],
-  )
+  telescope = Telescope {
+    ..example,
+    tick_hz: 50,
+    tolerance_arcsec: 0.3,
+    frequency_error_percent: 10.0,
+    max_settle_s: 20.0,
+    azimuth: SampleAxis {
+      ..example.azimuth,
+      modes: [SampleMode { frequency_hz: 2.3, damping_ratio: 0.05, coupling: 0.7 }],
+    },
+    elevation: SampleAxis {
+      ..example.elevation,
+      modes: [SampleMode { frequency_hz: 3.4, damping_ratio: 0.04, coupling: 0.6 }],
+    },
+    pointings: [
+      Star { name: "B", azimuth_deg: 180.05, elevation_deg: 60.0, exposure_s: 0.6 },
+      Star { name: "A", azimuth_deg: 180.0, elevation_deg: 60.0, exposure_s: 0.6 },
+      Star { name: "C", azimuth_deg: 180.05, elevation_deg: 60.05, exposure_s: 0.6 },
+    ],
+  }
 
   tables = """
     move  pointing  start s  open s  close s
@@ -575,16 +722,34 @@ test "ringing carries over at every frequency in the band" with scenarios {
     ZVDD-1       0    5.340   19.980
     """
 
-  expect_night(file, tables)
+  expect_night(telescope, tables)
 }
 
 // A telescope whose unshaped moves ring for longer than it waits.
-fn impatient(pointings: [(Str, F64, F64, F64)]) -> Text {
-  settings = Settings { tick_hz: 30, tolerance: 0.5, error_percent: 0, settle_s: 3 }
-  one_night(settings, [(1.5, 0.02, 0.7)], [], pointings)
+const impatient = Telescope {
+  ..example,
+  tick_hz: 30,
+  tolerance_arcsec: 0.5,
+  frequency_error_percent: 0.0,
+  max_settle_s: 3.0,
+  azimuth: SampleAxis {
+    ..example.azimuth,
+    modes: [SampleMode { frequency_hz: 1.5, damping_ratio: 0.02, coupling: 0.7 }],
+  },
+  elevation: SampleAxis { ..example.elevation, modes: [] },
 }
 
+const m31 = Star { name: "M31", azimuth_deg: 183.0, elevation_deg: 61.0, exposure_s: 20.0 }
+
 test "a night that misses less beats one that ends sooner" with scenarios {
+  telescope = Telescope {
+    ..impatient,
+    pointings: [
+      m31,
+      Star { name: "M33", azimuth_deg: 185.0, elevation_deg: 58.0, exposure_s: 20.0 },
+    ],
+  }
+
   tables = """
     move  pointing  start s  open s  close s
        1  M31         0.000   3.867   23.867
@@ -598,11 +763,17 @@ test "a night that misses less beats one that ends sooner" with scenarios {
     ZVDD-1       0   49.600        -
     """
 
-  expect_night(impatient([("M31", 183.0, 61.0, 20.0), ("M33", 185.0, 58.0, 20.0)]), tables)
+  expect_night(telescope, tables)
 }
 
 test "an exposure is missed if two close modes add up after the slew's last tick" with scenarios {
-  file = close_modes([("deep field", 180.007, 60.0, 40.0)])
+  telescope = Telescope {
+    ..close_modes,
+    pointings: [
+      Star { name: "deep field", azimuth_deg: 180.007, elevation_deg: 60.0, exposure_s: 40.0 },
+    ],
+  }
+
   tables = """
     move  pointing    start s  open s  close s
        1  deep field    0.000   0.790   40.790
@@ -619,23 +790,25 @@ test "an exposure is missed if two close modes add up after the slew's last tick
     ZVDD-2       0   41.655        -
     """
 
-  expect_night(file, tables)
+  expect_night(telescope, tables)
 }
 
 test "a night may have more ticks than a move can" with scenarios {
   set_time_limit(120s)
-  file = one_night(
-    Settings { tick_hz: 1000, tolerance: 5.0, error_percent: 0 },
-    [],
-    [],
-    [
-      ("focus", 182.0, 60.0, 0.0),
-      ("stay", 182.0, 60.0, 0.0),
-      ("deep 1", 180.0, 60.0, 1800.0),
-      ("deep 2", 180.0, 61.0, 1800.0),
-      ("deep 3", 181.0, 61.0, 1800.0),
+  telescope = Telescope {
+    ..example,
+    tolerance_arcsec: 5.0,
+    frequency_error_percent: 0.0,
+    azimuth: SampleAxis { ..example.azimuth, ramp_s: 0.0, modes: [] },
+    elevation: SampleAxis { ..example.elevation, ramp_s: 0.0, modes: [] },
+    pointings: [
+      Star { name: "focus", azimuth_deg: 182.0, elevation_deg: 60.0 },
+      Star { name: "stay", azimuth_deg: 182.0, elevation_deg: 60.0 },
+      Star { name: "deep 1", azimuth_deg: 180.0, elevation_deg: 60.0, exposure_s: 1800.0 },
+      Star { name: "deep 2", azimuth_deg: 180.0, elevation_deg: 61.0, exposure_s: 1800.0 },
+      Star { name: "deep 3", azimuth_deg: 181.0, elevation_deg: 61.0, exposure_s: 1800.0 },
     ],
-  ).replace(`"modes"`, `"ramp_s": 0, "modes"`)
+  }
 
   tables = """
     move  pointing   start s    open s   close s
@@ -649,7 +822,7 @@ test "a night may have more ticks than a move can" with scenarios {
     none         0  5410.307    0.000
     """
 
-  expect_night(file, tables)
+  expect_night(telescope, tables)
 }
 
 test "a night with no pointings ends at once, and the simplest shaper wins the tie" with scenarios {
@@ -664,12 +837,12 @@ test "a night with no pointings ends at once, and the simplest shaper wins the t
     ZVDD-1       0    0.000    0.000
     """
 
-  expect_night(telescope([]), tables)
+  expect_night(small, tables)
 }
 
 test "the simplest shaper wins a tie in which every exposure is missed" with scenarios {
-  file = telescope([("star", 250.0, 48.0)]).replace(`_arcsec": 2`, `_arcsec": 0.001`)
-  with_file(file, () => {
+  telescope = Telescope { ..small, tolerance_arcsec: 0.001, pointings: [near] }
+  with_file(telescope, () => {
     expect not run_command("plan in.json").stdout.contains("none")
     totals =
       run_command("night in.json").stdout.lines()[4..].map(line => line.words().list().join(" "))
@@ -678,30 +851,34 @@ test "the simplest shaper wins a tie in which every exposure is missed" with sce
 }
 
 test "a miss or a pointing that's out of reach makes a night's exit code 1" with scenarios {
-  (elevation, tolerance, remark) =
+  (elevation_deg, tolerance_arcsec, remark) =
     each((5.0, 2.0, "past the elevation limits"), (48.0, 0.001, "missed"))
-  file = telescope([("here", 260.0, 45.0), ("star", 250.0, elevation)])
-  with_file(file.replace(`_arcsec": 2`, "_arcsec\": {tolerance}"), () => {
+  star = Star { azimuth_deg: 250.0, elevation_deg }
+  with_file(Telescope { ..small, tolerance_arcsec, pointings: [here, star] }, () => {
     listed = run_command("night in.json")
     expect listed.exit_code == 1 and listed.stdout.lines()[2].ends_with("-  {remark}")
   })
 }
 
 test "a night is refused if a move's deadline and exposure are too long together" with scenarios {
-  with_file(second_exposed_for("49990"), () => {
+  with_file(second_exposed_for(49_990.0), () => {
     expect run_command("night in.json")
       == refusal("move 2 needs more than 5,000,000 ticks to simulate")
   })
 }
 
 test "--shaper shows a night that lost, with its misses and its exit code" with scenarios {
-  file = impatient([
-    ("M31", 183.0, 61.0, 10.0),
-    ("low", 183.0, 5.0, 100.0),
-    ("M31 again", 183.0, 61.0, 10.0),
-    ("gap", 330.0, 61.0, 100.0),
-    ("M33", 183.002, 61.0, 2.0),
-  ]).replace(`-270, "max_deg": 270`, `0, "max_deg": 300`)
+  telescope = Telescope {
+    ..impatient,
+    azimuth: SampleAxis { ..impatient.azimuth, min_deg: 0.0, max_deg: 300.0 },
+    pointings: [
+      Star { name: "M31", azimuth_deg: 183.0, elevation_deg: 61.0, exposure_s: 10.0 },
+      Star { name: "low", azimuth_deg: 183.0, elevation_deg: 5.0, exposure_s: 100.0 },
+      Star { name: "M31 again", azimuth_deg: 183.0, elevation_deg: 61.0, exposure_s: 10.0 },
+      Star { name: "gap", azimuth_deg: 330.0, elevation_deg: 61.0, exposure_s: 100.0 },
+      Star { name: "M33", azimuth_deg: 183.002, elevation_deg: 61.0, exposure_s: 2.0 },
+    ],
+  }
 
   tables = """
     move  pointing   start s  open s  close s
@@ -719,14 +896,14 @@ test "--shaper shows a night that lost, with its misses and its exit code" with 
     ZVDD-1       0   27.534        -
     """
 
-  with_file(file, () => {
+  with_file(telescope, () => {
     expect run_command("night in.json --shaper none")
       == CommandResult { exit_code: 1, stdout: tables + "\n" }
   })
 }
 
 test "night takes a shaper's name as trace does, and lists that shaper first" with scenarios {
-  with_file(impatient([("M31", 183.0, 61.0, 20.0)]), () => {
+  with_file(Telescope { ..impatient, pointings: [m31] }, () => {
     listed = run_command("night in.json --shaper ei-1")
     expect listed.exit_code == 0
     expect listed.stdout.lines()[4..].map(line => line.cut(' ').0)
@@ -738,15 +915,14 @@ test "night takes a shaper's name as trace does, and lists that shaper first" wi
 }
 
 test "a trace of the night runs from the move's start until the telescope is free" with scenarios {
-  settings = Settings { tick_hz: 10, tolerance: 10.0, error_percent: 0, settle_s: 20 }
-  file = one_night(
-    settings,
-    [(1.0, 0.05, 0.7)],
-    [],
-    [("B", 180.02, 60.0, 0.3), ("A", 180.0, 60.0, 0.3)],
-  )
-    .replace("268435456", "1296000")
-    .replace(`_s2": 1,`, `_s2": 1, "ramp_s": 0,`)
+  telescope = Telescope {
+    ..ten_hertz,
+    max_settle_s: 20.0,
+    pointings: [
+      Star { name: "B", azimuth_deg: 180.02, elevation_deg: 60.0, exposure_s: 0.3 },
+      Star { name: "A", azimuth_deg: 180.0, elevation_deg: 60.0, exposure_s: 0.3 },
+    ],
+  }
 
   rows = """
     tick,azimuth_count,elevation_count,error_arcsec
@@ -762,13 +938,13 @@ test "a trace of the night runs from the move's start until the telescope is fre
     9,648000,216000,0.097857
     """
 
-  with_file(file, () => {
+  with_file(telescope, () => {
     expect run_command("trace in.json 2 --night") == CommandResult { stdout: rows + "\n" }
   })
 }
 
 test "a trace of the night goes by its best shaper, though plan's is another" with scenarios {
-  with_file(second_exposed_for("1"), () => {
+  with_file(second_exposed_for(1.0), () => {
     expect run_command("plan in.json").stdout.lines()[1].contains("ZVD-1")
     expect run_command("night in.json").stdout.lines()[5].starts_with("EI-1")
     expect traced_rows("1 --night") == traced_rows("1 --night --shaper ei-1")
@@ -777,15 +953,15 @@ test "a trace of the night goes by its best shaper, though plan's is another" wi
 }
 
 test "a trace of the night is refused if even a later move is too long" with scenarios {
-  with_file(second_exposed_for("49990"), () => {
+  with_file(second_exposed_for(49_990.0), () => {
     expect run_command(each("trace in.json 1 --night", "trace in.json 1 --night --shaper none"))
       == refusal("move 2 needs more than 5,000,000 ticks to simulate")
   })
 }
 
 test "a trace of the night names the first move that's too long, and not its own" with scenarios {
-  file = telescope([("far", 100.0, 45.0), ("back", 260.0, 45.0)]).replace(`_s": 20`, `_s": 0.001`)
-  with_file(file, () => {
+  telescope = Telescope { ..crawling, pointings: [far, here] }
+  with_file(telescope, () => {
     expect run_command("trace in.json 2 --night")
       == refusal("move 1 needs more than 5,000,000 ticks to simulate")
     expect run_command("trace in.json 2")
@@ -796,7 +972,7 @@ test "a trace of the night names the first move that's too long, and not its own
 // The rest have weights in the controller's own steps.
 
 test "every command refuses a weight_steps that's out of range" with scenarios {
-  with_file(in_steps(each("0", "1000001"), telescope([("near", 250.0, 48.0)])), () => {
+  with_file(Telescope { ..small, weight_steps: each(0, 1_000_001), pointings: [near] }, () => {
     for command in ["plan in.json", "night in.json", "shapers in.json", "trace in.json 1"] {
       expect run_command(command) == refusal("weight_steps: must be 1 to 1000000")
     }
@@ -804,8 +980,19 @@ test "every command refuses a weight_steps that's out of range" with scenarios {
 }
 
 test "shapers prints each weight as a fraction that isn't reduced" with scenarios {
-  settings = Settings { tick_hz: 1000, tolerance: 0.1, error_percent: 5 }
-  file = one_night(settings, [(2.1, 0.02, 0.7)], [(3.3, 0.015, 0.6)], [])
+  telescope = Telescope {
+    ..example,
+    weight_steps: 64,
+    azimuth: SampleAxis {
+      ..example.azimuth,
+      modes: [SampleMode { frequency_hz: 2.1, damping_ratio: 0.02, coupling: 0.7 }],
+    },
+    elevation: SampleAxis {
+      ..example.elevation,
+      modes: [SampleMode { frequency_hz: 3.3, damping_ratio: 0.015, coupling: 0.6 }],
+    },
+  }
+
   table_text = """
     shaper  axis       delay ticks  weight
     none    azimuth              0   64/64
@@ -836,13 +1023,25 @@ test "shapers prints each weight as a fraction that isn't reduced" with scenario
     ZVDD-1  elevation          455    7/64
     """
 
-  expect_printed("shapers in.json", in_steps("64", file), table_text)
+  expect_printed("shapers in.json", telescope, table_text)
 }
 
 // ZVDD-2 loses its copies at 273 and 987 ticks.
 test "shapers lists steps that add up to one move, and no copy that has none" with scenarios {
-  settings = Settings { tick_hz: 1000, tolerance: 0.1 }
-  file = one_night(settings, [(2.1, 0.015, 0.7), (5.6, 0.2, 0.2)], [], [])
+  telescope = Telescope {
+    ..example,
+    weight_steps: 50,
+    frequency_error_percent: 10.0,
+    azimuth: SampleAxis {
+      ..example.azimuth,
+      modes: [
+        SampleMode { frequency_hz: 2.1, damping_ratio: 0.015, coupling: 0.7 },
+        SampleMode { frequency_hz: 5.6, damping_ratio: 0.2, coupling: 0.2 },
+      ],
+    },
+    elevation: SampleAxis { ..example.elevation, modes: [] },
+  }
+
   table_text = """
     shaper  axis       delay ticks  weight
     none    azimuth              0   50/50
@@ -905,14 +1104,15 @@ test "shapers lists steps that add up to one move, and no copy that has none" wi
     ZVDD-2  elevation            0   50/50
     """
 
-  expect_printed("shapers in.json", in_steps("50", file), table_text)
+  expect_printed("shapers in.json", telescope, table_text)
 }
 
 test "a million steps change nothing but how the weights are printed" with scenarios {
-  file = second_exposed_for("1")
-  with_file(in_steps("1000000", file), () => {
+  plain = second_exposed_for(1.0)
+  with_file(Telescope { ..plain, weight_steps: 1_000_000 }, () => {
     for command in ["plan in.json --all", "night in.json", "trace in.json 2"] {
-      expect run_command(command) == run_command(command.replace("in.json", "-"), input: file)
+      expect run_command(command)
+        == run_command(command.replace("in.json", "-"), input: plain.text())
     }
 
     expect run_command("shapers in.json").stdout.lines()[3].ends_with(" 515706/1000000")
@@ -920,12 +1120,24 @@ test "a million steps change nothing but how the weights are printed" with scena
 }
 
 test "plan chooses the best shaper by its steps" with scenarios {
-  file = one_night(
-    Settings { tick_hz: 200, tolerance: 0.1, error_percent: 0 },
-    [(2.1, 0.025, 0.7)],
-    [(3.3, 0.015, 0.6)],
-    [("Altair", 204.6, 58.1, 0.0), ("nod", 204.61, 58.1, 0.0)],
-  )
+  telescope = Telescope {
+    ..example,
+    tick_hz: 200,
+    weight_steps: 32,
+    frequency_error_percent: 0.0,
+    azimuth: SampleAxis {
+      ..example.azimuth,
+      modes: [SampleMode { frequency_hz: 2.1, damping_ratio: 0.025, coupling: 0.7 }],
+    },
+    elevation: SampleAxis {
+      ..example.elevation,
+      modes: [SampleMode { frequency_hz: 3.3, damping_ratio: 0.015, coupling: 0.6 }],
+    },
+    pointings: [
+      Star { name: "Altair", azimuth_deg: 204.6, elevation_deg: 58.1 },
+      Star { name: "nod", azimuth_deg: 204.61, elevation_deg: 58.1 },
+    ],
+  }
 
   table_text = """
     move  pointing   azimuth      turn  elevation  shaper  command s  ready s
@@ -941,13 +1153,20 @@ test "plan chooses the best shaper by its steps" with scenarios {
                                                    ZVDD-1      1.110    3.425
     """
 
-  expect_printed("plan in.json --all", in_steps("32", file), table_text)
+  expect_printed("plan in.json --all", telescope, table_text)
 }
 
 // ZVDD-1's last copy would be 0.21 of a step, at 107 ticks. The one before it is at 71.
-fn heavily_damped() -> Text {
-  settings = Settings { tick_hz: 100, tolerance: 0.1, error_percent: 0 }
-  one_night(settings, [(1.5, 0.35, 1.0)], [], [("nod", 180.05, 60.0, 0.0)])
+const heavily_damped = Telescope {
+  ..example,
+  tick_hz: 100,
+  frequency_error_percent: 0.0,
+  azimuth: SampleAxis {
+    ..example.azimuth,
+    modes: [SampleMode { frequency_hz: 1.5, damping_ratio: 0.35, coupling: 1.0 }],
+  },
+  elevation: SampleAxis { ..example.elevation, modes: [] },
+  pointings: [Star { name: "nod", azimuth_deg: 180.05, elevation_deg: 60.0 }],
 }
 
 test "a command's end doesn't wait for a copy that's dropped" with scenarios {
@@ -960,24 +1179,36 @@ test "a command's end doesn't wait for a copy that's dropped" with scenarios {
                                                   ZVDD-1      1.340    2.120
     """
 
-  expect_printed("plan in.json --all", in_steps("16", heavily_damped()), table_text)
+  expect_printed("plan in.json --all", Telescope { ..heavily_damped, weight_steps: 16 }, table_text)
 }
 
 // The wait is 3000 ticks, and a period is 67.
 test "nor does the deadline" with scenarios {
-  (file, last_delay) = each((heavily_damped(), 107), (in_steps("16", heavily_damped()), 71))
-  with_file(file, () => {
+  (weight_steps, last_delay) = each((none, 107), (some(16), 71))
+  with_file(Telescope { ..heavily_damped, weight_steps }, () => {
     expect traced_rows("1 --shaper none").last()?.tick == 63 + last_delay + 3000 + 67
   })
 }
 
 test "a trace goes by steps that don't divide a million" with scenarios {
-  file = one_star(
-    Settings { tick_hz: 20, tolerance: 20.0, error_percent: 0, settle_s: 0 },
-    (1_296_000, [(2.5, 0.1, 1.0)]),
-    (1 << 28, []),
-    (181.0, 60.0),
-  ).replace(`2, "max_acceleration_deg_s2": 1,`, `5, "max_acceleration_deg_s2": 25, "ramp_s": 0,`)
+  telescope = Telescope {
+    ..example,
+    tick_hz: 20,
+    weight_steps: 15,
+    tolerance_arcsec: 20.0,
+    frequency_error_percent: 0.0,
+    max_settle_s: 0.0,
+    azimuth: SampleAxis {
+      ..example.azimuth,
+      counts_per_turn: 1_296_000,
+      max_speed_deg_s: 5.0,
+      max_acceleration_deg_s2: 25.0,
+      ramp_s: 0.0,
+      modes: [SampleMode { frequency_hz: 2.5, damping_ratio: 0.1, coupling: 1.0 }],
+    },
+    elevation: SampleAxis { ..example.elevation, modes: [] },
+    pointings: [Star { azimuth_deg: 181.0, elevation_deg: 60.0 }],
+  }
 
   rows = """
     tick,azimuth_count,elevation_count,error_arcsec
@@ -1011,22 +1242,31 @@ test "a trace goes by steps that don't divide a million" with scenarios {
     27,651600,44739243,14.341174
     """
 
-  expect_printed("trace in.json 1 --shaper ZVD-1", in_steps("15", file), rows)
+  expect_printed("trace in.json 1 --shaper ZVD-1", telescope, rows)
 }
 
 test "night chooses the best shaper by its steps, and lists those that come out alike"
     with scenarios {
-  file = one_night(
-    Settings { tick_hz: 200, tolerance: 0.1, error_percent: 0 },
-    [(2.1, 0.01, 0.7)],
-    [(3.3, 0.01, 0.6)],
-    [
-      ("Altair", 204.6, 58.1, 30.0),
-      ("nod", 204.61, 58.1, 1.0),
-      ("back", 204.6, 58.1, 1.0),
-      ("nod", 204.61, 58.1, 1.0),
+  telescope = Telescope {
+    ..example,
+    tick_hz: 200,
+    weight_steps: 32,
+    frequency_error_percent: 0.0,
+    azimuth: SampleAxis {
+      ..example.azimuth,
+      modes: [SampleMode { frequency_hz: 2.1, damping_ratio: 0.01, coupling: 0.7 }],
+    },
+    elevation: SampleAxis {
+      ..example.elevation,
+      modes: [SampleMode { frequency_hz: 3.3, damping_ratio: 0.01, coupling: 0.6 }],
+    },
+    pointings: [
+      Star { name: "Altair", azimuth_deg: 204.6, elevation_deg: 58.1, exposure_s: 30.0 },
+      Star { name: "nod", azimuth_deg: 204.61, elevation_deg: 58.1, exposure_s: 1.0 },
+      Star { name: "back", azimuth_deg: 204.6, elevation_deg: 58.1, exposure_s: 1.0 },
+      Star { name: "nod", azimuth_deg: 204.61, elevation_deg: 58.1, exposure_s: 1.0 },
     ],
-  )
+  }
 
   tables = """
     move  pointing  start s  open s  close s
@@ -1043,5 +1283,5 @@ test "night chooses the best shaper by its steps, and lists those that come out 
     ZVDD-1       0   76.710        -
     """
 
-  expect_night(in_steps("32", file), tables)
+  expect_night(telescope, tables)
 }

@@ -121,6 +121,32 @@ pub const example = Telescope {
   },
 }
 
+// The example, but its azimuth's two modes cancel each other until after the wait, and then add up.
+pub const close_modes = Telescope {
+  ..example,
+  tick_hz: 200,
+  frequency_error_percent: 0.0,
+  max_settle_s: 5.0,
+  azimuth: SampleAxis {
+    ..example.azimuth,
+    modes: [
+      SampleMode { frequency_hz: 2.1, damping_ratio: 0.002, coupling: 0.5 },
+      SampleMode { frequency_hz: 2.12, damping_ratio: 0.002, coupling: -0.5 },
+    ],
+  },
+}
+
+// Pointings that nod the example's azimuth by a hundredth of a degree and back, between exposures
+// of these lengths. They're named a, b, c and so on.
+pub fn nods(exposures: [F64]) -> List<Star> {
+  List.filled_by(exposures.size, at => Star {
+    name: "{Char(u8('a' + at % 26))}",
+    azimuth_deg: if at % 2 == 0 { 180.01 } else { 180.0 },
+    elevation_deg: 60.0,
+    exposure_s: exposures[at],
+  })
+}
+
 pub fn telescope(pointings: [(Str, F64, F64)]) -> Text {
   listed = pointings.map(((name, azimuth, elevation)) => {
     "\{\"name\": \"{name}\", \"azimuth_deg\": {azimuth}, \"elevation_deg\": {elevation}}"
@@ -185,12 +211,6 @@ pub fn one_night(
   pointings: [(Str, F64, F64, F64)],
 ) -> Text {
   exposing(one_star(settings, (1 << 28, azimuth), (1 << 28, elevation), (180.0, 60.0)), pointings)
-}
-
-// Its azimuth's two modes cancel each other until after the wait, and then add up.
-pub fn close_modes(pointings: [(Str, F64, F64, F64)]) -> Text {
-  settings = Settings { tick_hz: 200, tolerance: 0.1, error_percent: 0, settle_s: 5 }
-  one_night(settings, [(2.1, 0.002, 0.5), (2.12, 0.002, -0.5)], example_elevation, pointings)
 }
 
 // Replaces a file's pointings. Each is a name, an azimuth, an elevation and an exposure.
