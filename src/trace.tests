@@ -6,8 +6,8 @@ import ./model {
 import ./night { Night, Survey, mount_before }
 import ./plan { Comparison, Trial, moves }
 import ./report { shaper_table }
-import ./samples { Settings, example_azimuth, in_steps, one_night, one_star, telescope }
-import ./setup { Axis, parse }
+import ./samples { SampleAxis, SampleMode, Star, Telescope, example, nods, small }
+import ./setup { Axis }
 
 fn printed_rows(traced: Trace) -> List<Row> {
   var printed = List<u8>()
@@ -68,19 +68,21 @@ fn AxisSketch.plain_modes(self, least_damping: F64) -> List<PlainMode> {
   })
 }
 
-fn AxisSketch.json(self, least_damping: F64) -> Text {
-  modes = @plain_modes(least_damping).map(mode => {
-    "\{\"frequency_hz\": {mode.hz}, \"damping_ratio\": {mode.damping}, \"coupling\": {mode.coupling}}"
-  })
-
-  """
-    \{
-      "counts_per_turn": {@counts_per_turn}, "start_deg": {in_degrees(@start)},
-      "min_deg": {in_degrees(@travel().low)}, "max_deg": {in_degrees(@travel().high)},
-      "max_speed_deg_s": {@max_speed}, "max_acceleration_deg_s2": {@max_acceleration},
-      "ramp_s": {F64(@ramp) / 40.0}, "modes": [{modes.join(", ")}]
-    }
-    """
+fn AxisSketch.sample(self, least_damping: F64) -> SampleAxis {
+  SampleAxis {
+    counts_per_turn: @counts_per_turn,
+    min_deg: in_degrees(@travel().low),
+    max_deg: in_degrees(@travel().high),
+    start_deg: in_degrees(@start),
+    max_speed_deg_s: F64(@max_speed),
+    max_acceleration_deg_s2: F64(@max_acceleration),
+    ramp_s: F64(@ramp) / 40.0,
+    modes: @plain_modes(least_damping).map(mode => SampleMode {
+      frequency_hz: mode.hz,
+      damping_ratio: mode.damping,
+      coupling: mode.coupling,
+    }),
+  }
 }
 
 fn Sketch.tick_hz(self) -> Int { 20 + @rate }
@@ -96,22 +98,20 @@ fn Sketch.targets(self) -> List<(Int, Int)> {
   @pointings.map(((bearing, offset)) => (Int(bearing), @elevation.start + offset / 8))
 }
 
-fn Sketch.json(self) -> Text {
-  pointings = @targets().map(((bearing, elevation)) => {
-    "\{\"name\": \"star\", \"azimuth_deg\": {in_degrees(bearing)}, \"elevation_deg\": {in_degrees(elevation)}}"
-  })
-
-  file = """
-    \{
-      "tick_hz": {@tick_hz()}, "tolerance_arcsec": {@tolerance_arcsec()},
-      "frequency_error_percent": {@error_percent}, "max_settle_s": {F64(@settle) / 5.0},
-      "azimuth": {@azimuth.json(@least_damping())},
-      "elevation": {@elevation.json(@least_damping())},
-      "pointings": [{pointings.join(", ")}]
-    }
-    """
-
-  if @weight_steps is some(steps) { in_steps("{steps}", file) } else { file }
+fn Sketch.setup(self) -> Setup {
+  Telescope {
+    tick_hz: @tick_hz(),
+    weight_steps: @weight_steps,
+    tolerance_arcsec: @tolerance_arcsec(),
+    frequency_error_percent: F64(@error_percent),
+    max_settle_s: F64(@settle) / 5.0,
+    azimuth: @azimuth.sample(@least_damping()),
+    elevation: @elevation.sample(@least_damping()),
+    pointings: @targets().map(((bearing, elevation)) => Star {
+      azimuth_deg: in_degrees(bearing),
+      elevation_deg: in_degrees(elevation),
+    }),
+  }.setup()
 }
 
 fn expose(edit setup: Setup, exposures: Exposures) {
@@ -198,7 +198,7 @@ test "any telescope's plan and traces agree with a plain model" (
   exposures: Exposures,
 ) {
   set_time_limit(120s)
-  var setup = parse(sketch.json())
+  var setup = sketch.setup()
   expose(edit setup, exposures)
   planned = moves(setup)
   var from = (Int(sketch.azimuth.start), Int(sketch.elevation.start))
@@ -228,7 +228,7 @@ test "any telescope's plan and traces agree with a plain model" (
 // The night's model, below, checks that a night sends the counts of these same traces.
 test "any telescope's traces are made of the copies that shapers lists" (sketch: Sketch) {
   set_time_limit(120s)
-  setup = parse(sketch.json())
+  setup = sketch.setup()
   table_text = shaper_table(candidates(setup), sketch.weight_steps is not none)
   for move in moves(setup) {
     :planned(comparison) = move.outcome else continue
@@ -295,15 +295,29 @@ fn worst_from(setup: Setup, shaper_name: Text, start: Int, scale: F64) -> F64 {
 
 test "a ready image is steady if every frequency is 2.2% high" {
   set_time_limit(120s)
-  (settle_s, is_ready) = each((20, false), (30, true))
-  setup = parse(
-    one_star(
-      Settings { tick_hz: 100, tolerance: 0.05, settle_s },
-      (1 << 28, [(2.13, 0.005, 0.7), (4.33, 0.02, 0.2)]),
-      (1 << 28, [(3.11, 0.005, 0.6), (5.41, 0.02, 0.25)]),
-      (208.954, 58.957),
-    )
-  )
+  (max_settle_s, is_ready) = each((20.0, false), (30.0, true))
+  setup = Telescope {
+    ..example,
+    tick_hz: 100,
+    tolerance_arcsec: 0.05,
+    frequency_error_percent: 10.0,
+    max_settle_s,
+    azimuth: SampleAxis {
+      ..example.azimuth,
+      modes: [
+        SampleMode { frequency_hz: 2.13, damping_ratio: 0.005, coupling: 0.7 },
+        SampleMode { frequency_hz: 4.33, damping_ratio: 0.02, coupling: 0.2 },
+      ],
+    },
+    elevation: SampleAxis {
+      ..example.elevation,
+      modes: [
+        SampleMode { frequency_hz: 3.11, damping_ratio: 0.005, coupling: 0.6 },
+        SampleMode { frequency_hz: 5.41, damping_ratio: 0.02, coupling: 0.25 },
+      ],
+    },
+    pointings: [Star { azimuth_deg: 208.954, elevation_deg: 58.957 }],
+  }.setup()
 
   best = best_trial(setup)
   expect (best.ready is not none) == is_ready
@@ -315,23 +329,29 @@ test "a ready image is steady if every frequency is 2.2% high" {
 // The azimuth cruises at 36.0213 counts a tick, so it takes an extra count 2.13 times a second.
 // That shakes a 2.1 Hz mode that's really 1.43% high, and no shaper helps, since rounding comes
 // last.
-fn in_time_with_rounding(damping: F64, settle_s: Int) -> Setup {
-  file = telescope([("star", 159.9407, 45.0)])
-    .replace(`2, "frequency_error_percent": 5`, `10, "frequency_error_percent": 10`)
-    .replace(`settle_s": 10`, "settle_s\": {settle_s}")
-    .replace(`_s": 20`, `_s": 1.000593`)
-    .replace("0.02", "{damping}")
-  parse(file)
+fn in_time_with_rounding(damping_ratio: F64, max_settle_s: F64) -> Setup {
+  Telescope {
+    ..small,
+    tolerance_arcsec: 10.0,
+    frequency_error_percent: 10.0,
+    max_settle_s,
+    azimuth: SampleAxis {
+      ..small.azimuth,
+      max_speed_deg_s: 1.000593,
+      modes: [SampleMode { frequency_hz: 2.1, damping_ratio }],
+    },
+    pointings: [Star { azimuth_deg: 159.9407, elevation_deg: 45.0 }],
+  }.setup()
 }
 
 test "a move isn't ready while the rounding to counts has left it ringing" {
-  best = best_trial(in_time_with_rounding(each(0.001, 0.005), 10))
+  best = best_trial(in_time_with_rounding(damping_ratio: each(0.001, 0.005), max_settle_s: 10.0))
   expect best.ready is none and best.leftover_arcsec > 10.0
 }
 
 test "it's ready once that ringing has died away" {
   set_time_limit(120s)
-  best = best_trial(in_time_with_rounding(0.001, 240))
+  best = best_trial(in_time_with_rounding(damping_ratio: 0.001, max_settle_s: 240.0))
   expect best.design.name() == "ZV-1"
   expect best.ready is some(tick) and 27_937 <= tick <= 28_102
 }
@@ -343,9 +363,24 @@ data Beat { gap: Small, error: Small, shaper: Small, seconds: Small, real: (Smal
 // at a frequency that's drawn from its band.
 test "no shaper that's called ready lets two close modes spoil the exposure" (beat: Beat) {
   set_time_limit(120s)
-  modes: List<(F64, F64, F64)> = [(2.1, 0.002, 0.5), (2.11 + F64(beat.gap) / 500.0, 0.002, -0.5)]
-  settings = Settings { tick_hz: 25, tolerance: 1.0, error_percent: 0, settle_s: 1 }
-  var setup = parse(one_night(settings, modes, [], [("star", 180.01, 60.0, 0.0)]))
+  second_hz = 2.11 + F64(beat.gap) / 500.0
+  var setup = Telescope {
+    ..example,
+    tick_hz: 25,
+    tolerance_arcsec: 1.0,
+    frequency_error_percent: 0.0,
+    max_settle_s: 1.0,
+    azimuth: SampleAxis {
+      ..example.azimuth,
+      modes: [
+        SampleMode { frequency_hz: 2.1, damping_ratio: 0.002, coupling: 0.5 },
+        SampleMode { frequency_hz: second_hz, damping_ratio: 0.002, coupling: -0.5 },
+      ],
+    },
+    elevation: SampleAxis { ..example.elevation, modes: [] },
+    pointings: [Star { azimuth_deg: 180.01, elevation_deg: 60.0 }],
+  }.setup()
+
   setup.frequency_error = F64(beat.error) / 10_000.0
   setup.tolerance_arcsec = 1.1 * first_move(setup).trials[beat.shaper % 9].leftover_arcsec
   setup.pointings[0].exposure_ticks = 25 * beat.seconds
@@ -447,7 +482,7 @@ test "any telescope's night agrees with a plain model" (
   set_time_limit(120s)
 
   // It ends by looking at its first pointing again.
-  var setup = parse(sketch.json())
+  var setup = sketch.setup()
   setup.pointings.push(setup.pointings[0])
   expose(edit setup, exposures)
 
@@ -462,16 +497,15 @@ test "any telescope's night agrees with a plain model" (
   }
 }
 
-// Nods the azimuth by a hundredth of a degree, between exposures of a second.
-fn nodding(settings: Settings, modes: List<(F64, F64, F64)>, nods: Int) -> Setup {
-  pointings =
-    List.filled_by(nods, at => ("nod", if at % 2 == 0 { 180.01 } else { 180.0 }, 60.0, 1.0))
-  parse(one_night(settings, modes, [], pointings))
-}
-
 test "the example's nods are steady in the night, though they aren't on plan's times" {
   set_time_limit(120s)
-  setup = nodding(Settings { tick_hz: 100, tolerance: 0.1, error_percent: 5 }, example_azimuth, 4)
+  setup = Telescope {
+    ..example,
+    tick_hz: 100,
+    elevation: SampleAxis { ..example.elevation, modes: [] },
+    pointings: nods(List.filled(4, 1.0)),
+  }.setup()
+
   survey = Survey(setup, none)
   var as_planned = Sent {}, as_run = Sent {}, planned_worst = 0.0
   for at, move in moves(setup) {
@@ -497,8 +531,20 @@ test "the example's nods are steady in the night, though they aren't on plan's t
 // It's soon far narrower than the frequencies of one move could find.
 test "the band is covered after many moves in step with a lightly damped mode" {
   set_time_limit(120s)
-  settings = Settings { tick_hz: 20, tolerance: 0.01, settle_s: 0 }
-  setup = nodding(settings, [(each(4.1, 6.7), 0.001, 1.0)], 100)
+  setup = Telescope {
+    ..example,
+    tick_hz: 20,
+    tolerance_arcsec: 0.01,
+    frequency_error_percent: 10.0,
+    max_settle_s: 0.0,
+    azimuth: SampleAxis {
+      ..example.azimuth,
+      modes: [SampleMode { frequency_hz: each(4.1, 6.7), damping_ratio: 0.001, coupling: 1.0 }],
+    },
+    elevation: SampleAxis { ..example.elevation, modes: [] },
+    pointings: nods(List.filled(100, 1.0)),
+  }.setup()
+
   tried = candidates(setup)
   night = Night(setup, stops(setup, tried), tried[0])
   expect night.misses() == 100
@@ -516,13 +562,20 @@ test "the band is covered after many moves in step with a lightly damped mode" {
 
 // So its frequencies can't be chosen by the other axis's moves, or by the last move alone.
 test "the band is covered for an axis that moved alone, and is now left ringing" {
-  (azimuth, elevation) = each((181.0, 60.0), (180.0, 61.0))
-  modes: List<(F64, F64, F64)> = [(3.1, 0.005, 1.0)]
-  star = ("star", azimuth, elevation, 0.0)
-  setup = parse(one_night(Settings { tick_hz: 20, tolerance: 0.01, settle_s: 5 }, modes, modes, [
-    star,
-    star,
-  ]))
+  (azimuth_deg, elevation_deg) = each((181.0, 60.0), (180.0, 61.0))
+  star = Star { azimuth_deg, elevation_deg }
+  mode = SampleMode { frequency_hz: 3.1, damping_ratio: 0.005, coupling: 1.0 }
+  setup = Telescope {
+    ..example,
+    tick_hz: 20,
+    tolerance_arcsec: 0.01,
+    frequency_error_percent: 10.0,
+    max_settle_s: 5.0,
+    azimuth: SampleAxis { ..example.azimuth, modes: [mode] },
+    elevation: SampleAxis { ..example.elevation, modes: [mode] },
+    pointings: [star, star],
+  }.setup()
+
   tried = candidates(setup)
   expect_night(setup, Night(setup, stops(setup, tried), tried[0]), 0)
 }
