@@ -14,6 +14,13 @@ fn with_file(telescope: Telescope, scene: fn()) {
 
 fn with_no_file(scene: fn()) { scenarios.run(main, autostart: false, scene) }
 
+// Checks all that a command prints for this telescope, and its exit code.
+fn expect_printed(command: Str, telescope: Telescope, lines: Str, exit_code: Int = 0) {
+  with_file(telescope, () => {
+    expect run_command(command) == CommandResult { exit_code, stdout: "{lines}\n" }
+  })
+}
+
 fn refusal(message: Str) -> CommandResult {
   CommandResult { exit_code: 2, stderr: "slew: {message}\n" }
 }
@@ -47,9 +54,7 @@ test "--all lists the shapers that lost" with scenarios {
                                                    ZVDD-1      2.890    3.980
     """
 
-  with_file(Telescope { ..small, pointings: [near] }, () => {
-    expect run_command("plan in.json --all") == CommandResult { stdout: table_text + "\n" }
-  })
+  expect_printed("plan in.json --all", Telescope { ..small, pointings: [near] }, table_text)
 }
 
 test "a move that's out of reach or never ready makes the exit code 1" with scenarios {
@@ -138,13 +143,6 @@ fn lightly_damped(error_percent: F64, damping: F64) -> Telescope {
   }
 }
 
-// Checks all that `plan` prints for a file with one move.
-fn expect_plan(telescope: Telescope, cells: Str) {
-  listed = run_command("plan -", input: telescope.text())
-  expect listed.exit_code == 0 and listed.stdout.lines().size == 2
-  expect listed.stdout.lines()[1].words().list().join(" ") == "1 star {cells}"
-}
-
 test "every command refuses damping under 0.001 with a frequency error" with scenarios {
   with_file(lightly_damped(error_percent: 10.0, damping: 0.0009), () => {
     for command in ["plan in.json", "night in.json", "shapers in.json", "trace in.json 1"] {
@@ -191,12 +189,13 @@ test "an exposure that's over by the slew's last tick changes no plan or trace" 
 }
 
 test "with no frequency error, an undamped mode is planned" with scenarios {
-  with_no_file(() => {
-    expect_plan(
-      lightly_damped(error_percent: 0.0, damping: 0.0),
-      "180.0000 0.0000 50.8000 ZVD-1 11.750 11.700",
-    )
-  })
+  telescope = lightly_damped(error_percent: 0.0, damping: 0.0)
+  table_text = """
+    move  pointing   azimuth    turn  elevation  shaper  command s  ready s
+       1  star      180.0000  0.0000    50.8000  ZVD-1      11.750   11.700
+    """
+
+  expect_printed("plan in.json", telescope, table_text)
 }
 
 // On each of the next telescopes, a quicker shaper is steady at most frequencies in the band, but
@@ -271,17 +270,38 @@ const coarse_elevation = Telescope {
 }
 
 test "the best shaper is the one that's soonest ready across the whole band" with scenarios {
-  (telescope, cells) = each(
-    (slow_azimuth_mode, "180.0000 0.0000 51.9000 ZV-2 10.500 10.440"),
+  (telescope, table_text) = each(
+    (
+      slow_azimuth_mode,
+      """
+        move  pointing   azimuth    turn  elevation  shaper  command s  ready s
+           1  star      180.0000  0.0000    51.9000  ZV-2       10.500   10.440
+        """,
+    ),
     (
       lightly_damped(error_percent: 10.0, damping: 0.002),
-      "180.0000 0.0000 50.8000 ZVDD-1 11.930 11.860",
+      """
+        move  pointing   azimuth    turn  elevation  shaper  command s  ready s
+           1  star      180.0000  0.0000    50.8000  ZVDD-1     11.930   11.860
+        """,
     ),
-    (ringing_second_modes, "196.4000 +16.4000 50.9000 EI-2 11.770 11.680"),
-    (coarse_elevation, "180.0000 0.0000 57.8000 ZVD-2 4.760 7.000"),
+    (
+      ringing_second_modes,
+      """
+        move  pointing   azimuth      turn  elevation  shaper  command s  ready s
+           1  star      196.4000  +16.4000    50.9000  EI-2       11.770   11.680
+        """,
+    ),
+    (
+      coarse_elevation,
+      """
+        move  pointing   azimuth    turn  elevation  shaper  command s  ready s
+           1  star      180.0000  0.0000    57.8000  ZVD-2       4.760    7.000
+        """,
+    ),
   )
 
-  with_no_file(() => expect_plan(telescope, cells))
+  expect_printed("plan in.json", telescope, table_text)
 }
 
 test "the example's dither and its long way round are planned at 100 Hz" with scenarios {
@@ -303,9 +323,7 @@ test "the example's dither and its long way round are planned at 100 Hz" with sc
        2  Vega      -71.1000  -322.4000    61.4000  EI-1      163.870  163.820  long way, for the cables
     """
 
-  with_file(telescope, () => {
-    expect run_command("plan in.json") == CommandResult { stdout: table_text + "\n" }
-  })
+  expect_printed("plan in.json", telescope, table_text)
 }
 
 // README.md gives this move, which goes 18% over the tolerance between ticks.
@@ -316,7 +334,12 @@ test "a slow controller's move is judged only at its ticks" with scenarios {
     pointings: [Star { azimuth_deg: 181.78, elevation_deg: 61.27 }],
   }
 
-  with_no_file(() => expect_plan(telescope, "181.7800 +1.7800 61.2700 EI-1 3.600 3.700"))
+  table_text = """
+    move  pointing   azimuth     turn  elevation  shaper  command s  ready s
+       1  star      181.7800  +1.7800    61.2700  EI-1        3.600    3.700
+    """
+
+  expect_printed("plan in.json", telescope, table_text)
 }
 
 // ZV's first weight is 1 / (1 + exp(-ζπ / √(1 - ζ²))), and its delay is half a period.
@@ -393,12 +416,6 @@ test "a trace names the azimuth's limits, or a move that's too long" with scenar
     expect run_command("{command} 1") == refusal("move 1 is past the azimuth limits")
     expect run_command("{command} 2")
       == refusal("move 2 needs more than 5,000,000 ticks to simulate")
-  })
-}
-
-fn expect_printed(command: Str, telescope: Telescope, lines: Str) {
-  with_file(telescope, () => {
-    expect run_command(command) == CommandResult { stdout: "{lines}\n" }
   })
 }
 
@@ -583,10 +600,6 @@ test "an angle that shows as zero has no sign" with scenarios {
   expect_printed("plan in.json", telescope, table_text)
 }
 
-fn expect_night(telescope: Telescope, tables: Str) {
-  expect_printed("night in.json", telescope, tables)
-}
-
 test "night shows the best shaper's times, and what each shaper saves" with scenarios {
   telescope = Telescope {
     ..example,
@@ -621,7 +634,7 @@ test "night shows the best shaper's times, and what each shaper saves" with scen
     ZVDD-2       0  255.070   84.250
     """
 
-  expect_night(telescope, tables)
+  expect_printed("night in.json", telescope, tables)
 }
 
 test "a slow controller gives an exposure all the time that it asks for" with scenarios {
@@ -651,7 +664,7 @@ test "a slow controller gives an exposure all the time that it asks for" with sc
     ZVDD-2       0   31.400   45.100
     """
 
-  expect_night(telescope, tables)
+  expect_printed("night in.json", telescope, tables)
 }
 
 // As floats, 0.07, 0.55 and 1.1 times 100 each come to a little over a whole number.
@@ -683,7 +696,7 @@ test "an exposure gets another tick for its ninth decimal, but not for its tenth
     ZVDD-2       0   16.780   81.440
     """
 
-  expect_night(telescope, tables)
+  expect_printed("night in.json", telescope, tables)
 }
 
 test "ringing carries over at every frequency in the band" with scenarios {
@@ -722,7 +735,7 @@ test "ringing carries over at every frequency in the band" with scenarios {
     ZVDD-1       0    5.340   19.980
     """
 
-  expect_night(telescope, tables)
+  expect_printed("night in.json", telescope, tables)
 }
 
 // A telescope whose unshaped moves ring for longer than it waits.
@@ -763,7 +776,7 @@ test "a night that misses less beats one that ends sooner" with scenarios {
     ZVDD-1       0   49.600        -
     """
 
-  expect_night(telescope, tables)
+  expect_printed("night in.json", telescope, tables)
 }
 
 test "an exposure is missed if two close modes add up after the slew's last tick" with scenarios {
@@ -790,7 +803,7 @@ test "an exposure is missed if two close modes add up after the slew's last tick
     ZVDD-2       0   41.655        -
     """
 
-  expect_night(telescope, tables)
+  expect_printed("night in.json", telescope, tables)
 }
 
 test "a night may have more ticks than a move can" with scenarios {
@@ -822,7 +835,7 @@ test "a night may have more ticks than a move can" with scenarios {
     none         0  5410.307    0.000
     """
 
-  expect_night(telescope, tables)
+  expect_printed("night in.json", telescope, tables)
 }
 
 test "a night with no pointings ends at once, and the simplest shaper wins the tie" with scenarios {
@@ -837,7 +850,7 @@ test "a night with no pointings ends at once, and the simplest shaper wins the t
     ZVDD-1       0    0.000    0.000
     """
 
-  expect_night(small, tables)
+  expect_printed("night in.json", small, tables)
 }
 
 test "the simplest shaper wins a tie in which every exposure is missed" with scenarios {
@@ -896,10 +909,7 @@ test "--shaper shows a night that lost, with its misses and its exit code" with 
     ZVDD-1       0   27.534        -
     """
 
-  with_file(telescope, () => {
-    expect run_command("night in.json --shaper none")
-      == CommandResult { exit_code: 1, stdout: tables + "\n" }
-  })
+  expect_printed("night in.json --shaper none", telescope, tables, exit_code: 1)
 }
 
 test "night takes a shaper's name as trace does, and lists that shaper first" with scenarios {
@@ -938,9 +948,7 @@ test "a trace of the night runs from the move's start until the telescope is fre
     9,648000,216000,0.097857
     """
 
-  with_file(telescope, () => {
-    expect run_command("trace in.json 2 --night") == CommandResult { stdout: rows + "\n" }
-  })
+  expect_printed("trace in.json 2 --night", telescope, rows)
 }
 
 test "a trace of the night goes by its best shaper, though plan's is another" with scenarios {
@@ -1283,5 +1291,5 @@ test "night chooses the best shaper by its steps, and lists those that come out 
     ZVDD-1       0   76.710        -
     """
 
-  expect_night(telescope, tables)
+  expect_printed("night in.json", telescope, tables)
 }
