@@ -78,6 +78,11 @@ pub const crawling = Telescope {
   azimuth: SampleAxis { ..small.azimuth, max_speed_deg_s: 0.001 },
 }
 
+// `small` with two pointings, of which the second is exposed for this many seconds.
+pub fn second_exposed_for(seconds: F64) -> Telescope {
+  Telescope { ..small, pointings: [near, Star { ..here, name: "back", exposure_s: seconds }] }
+}
+
 // `small`, but the elevation counts quarters of an arcsecond, and has more modes and the slowest.
 // So what comes out right for `small` by looking at the azimuth alone comes out wrong here.
 pub const lopsided = Telescope {
@@ -145,4 +150,24 @@ pub fn nods(exposures: [F64]) -> List<Star> {
     elevation_deg: 60.0,
     exposure_s: exposures[at],
   })
+}
+
+// One move of the elevation, whose only mode has this damping.
+pub fn lightly_damped(error_percent: F64, damping: F64) -> Telescope {
+  Telescope {
+    ..example,
+    tick_hz: 100,
+    tolerance_arcsec: 0.05,
+    frequency_error_percent: error_percent,
+    azimuth: SampleAxis {
+      ..example.azimuth,
+      counts_per_turn: 1 << 26,
+      modes: [SampleMode { frequency_hz: 1.9, damping_ratio: 0.01, coupling: 0.7 }],
+    },
+    elevation: SampleAxis {
+      ..example.elevation,
+      modes: [SampleMode { frequency_hz: 2.8, damping_ratio: damping, coupling: 0.6 }],
+    },
+    pointings: [Star { azimuth_deg: 180.0, elevation_deg: 50.8 }],
+  }
 }
