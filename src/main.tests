@@ -22,7 +22,8 @@ pub fn refusal(message: Str) -> CommandResult {
   CommandResult { exit_code: 2, stderr: "slew: {message}\n" }
 }
 
-pub fn traced_rows(arguments: Str) -> List<Row> {
+// The rows that `trace in.json` prints with these arguments.
+pub fn run_trace(arguments: Str) -> List<Row> {
   csv.decode<Row>(run_command("trace in.json {arguments}").stdout, ',')
 }
 

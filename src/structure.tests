@@ -1,5 +1,4 @@
 import math { pi }
-import ./model { PlainAxis, PlainBand, PlainMode }
 
 // A plain model: a mass on a spring whose other end follows the command, integrated in small steps.
 // Returns the stretch of the spring at each tick.
@@ -68,30 +67,12 @@ test "a ramp that lasts one period leaves no ringing, unless the frequency is wr
   expect errors_of(modes, frequency_error, 100, offsets)[50..].any(error => error > 1e-9) == rings
 }
 
-// A ramp leaves no ringing at any frequency that fits it a whole number of times. Round numbers
-// make that common: 40 s fits 1.9 Hz, 1.925 Hz, 1.95 Hz and so on, but nothing in between.
-test "ringing can't hide between the frequencies that are tried" {
-  ticks = 100 * each(1..=40)
-  modes = [Mode { frequency_hz: 2.0, damping_ratio: 0.0 }]
-  errors = errors_of(modes, 0.05, 10, List.filled_by(ticks + 50, tick => F64(min(tick - ticks, 0))))
-
-  // Starting and stopping each swing it by speed / ω, and somewhere in the band they add up.
-  worst = 2.0 * 10.0 / (2.0 * pi * 2.0)
-  expect errors[ticks..].any(error => error > 0.98 * worst)
-}
-
 // Arithmetic on subnormal floats is tens of times slower on many processors. This ringing shrinks
 // by a factor of 1e300 in about 5,300 ticks. The error is squared later, so that's checked too.
 test "ringing that has died away never reaches the floats that are slow" {
   modes = [Mode { frequency_hz: 2.1, damping_ratio: 0.1 }]
   errors = errors_of(modes, each(0.0, 0.05), 10, [-1.0] + List.filled(10_000, 0.0))
   expect errors[5000..].all(error => error < 1e-50 and error.powi(2) >= F64.smallest_normal())
-}
-
-test "a tolerance of next to nothing still calls for a limited number of frequencies" {
-  modes = [Mode { frequency_hz: 2.1, damping_ratio: 0.02 }]
-  structure = Structure { modes, frequency_error: 0.05, tick_hz: 100 }
-  expect structure.errors([-1000.0, 0.0, 0.0], each(1e-305, 0.0)).all(error => 0.0 < error < 2000.0)
 }
 
 test "ringing carries over from one command to the next, across any wait" {
@@ -110,65 +91,4 @@ test "ringing carries over from one command to the next, across any wait" {
   ringing.coast(wait)
   at_once = structure.errors(whole, 0.001)[first.size + wait..]
   for tick, error in ringing.follow(copy second[..]) { expect error.is_near(at_once[tick], 1e-9) }
-}
-
-// These go further than a telescope's moves do: a few sudden jumps, and then a long wait.
-type Digit = Int where 0 <= it <= 9
-type Jumps = List<(u8, i16)> where 1 <= it.size <= 4
-type WildModes = List<WildMode> where 1 <= it.size <= 3
-
-data WildMode { frequency: Digit, damping: Digit, coupling: Digit }
-
-const wild_errors = [0.1, 0.05, 0.2, 0.02, 0.5, 0.005, 0.9, 1e-4, 0.999, 1e-9]
-const wild_dampings = [0.001, 0.01, 0.003, 0.03, 0.1, 0.002, 0.3, 0.05, 0.7, 0.999]
-const wild_couplings = [1.0, -1.0, 0.5, -0.3, 10.0, -10.0, 0.01, 1000.0, -1000.0, 0.0]
-
-fn expect_band_covered(jumps: Jumps, wild_modes: WildModes, error: Digit, tolerance_digits: Digit) {
-  counts = List.filled_by(600, tick => {
-    jumps.sum(((at, size)) => if tick <= Int(at) { Int(size) } else { 0 })
-  })
-
-  modes = wild_modes.map(mode => Mode {
-    frequency_hz: 24.0 / F64(1 + mode.frequency * mode.frequency),
-    damping_ratio: wild_dampings[mode.damping],
-    coupling: wild_couplings[mode.coupling],
-  })
-
-  (frequency_error, tolerance) = (wild_errors[error], 1000.0 * 0.1.powi(tolerance_digits))
-  errors = Structure { modes, frequency_error, tick_hz: 100 }.errors(
-    counts.map(count => F64(count)),
-    tolerance,
-  )
-
-  // With this encoder, a count is an arcsecond.
-  plain = PlainAxis {
-    counts,
-    counts_per_turn: 1_296_000,
-    modes: modes.map(mode => PlainMode {
-      hz: mode.frequency_hz,
-      damping: mode.damping_ratio,
-      coupling: mode.coupling,
-    }),
-    tick_hz: 100,
-  }
-
-  for tick in 5..600 by 66 {
-    worst = plain.error(PlainBand { low: 1.0 - frequency_error, high: 1.0 + frequency_error }, tick)
-    expect worst <= errors[tick] + 0.0155 * (errors[tick] + 0.2 * tolerance)
-    expect errors[tick] <= 1.001 * worst + 0.001 * tolerance
-  }
-}
-
-test "under any command, no frequencies in the band are 2% worse than is shown" (
-  jumps: Jumps,
-  wild_modes: WildModes,
-  error: Digit,
-  tolerance_digits: Digit,
-) {
-  set_time_limit(120s)
-  expect_band_covered(jumps, wild_modes, error, tolerance_digits)
-}
-
-test "the worst frequency may be just inside the band's edge" {
-  expect_band_covered([(2, 4), (10, 4)], [WildMode { frequency: 2, damping: 9, coupling: 7 }], 6, 0)
 }

@@ -1,6 +1,6 @@
 // What `plan` prints, and its exit code.
 import server/scenarios { CommandResult, run_command }
-import /src/main { expect_printed, traced_rows, with_file, with_no_file }
+import /src/main { expect_printed, run_trace, with_file, with_no_file }
 import /src/samples {
   SampleAxis, SampleMode, Star, Telescope, close_modes, example, here, lightly_damped, near, small,
 }
@@ -393,6 +393,6 @@ test "a command's end doesn't wait for a copy that's dropped" with scenarios {
 test "nor does the deadline" with scenarios {
   (weight_steps, last_delay) = each((none, 107), (some(16), 71))
   with_file(Telescope { ..heavily_damped, weight_steps }, () => {
-    expect traced_rows("1 --shaper none").last()?.tick == 63 + last_delay + 3000 + 67
+    expect run_trace("1 --shaper none").last()?.tick == 63 + last_delay + 3000 + 67
   })
 }

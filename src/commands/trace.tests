@@ -1,6 +1,6 @@
 // What `trace` prints.
 import server/scenarios { run_command }
-import /src/main { expect_printed, traced_rows, with_file }
+import /src/main { expect_printed, run_trace, with_file }
 import /src/samples {
   SampleAxis, SampleMode, Star, Telescope, example, near, second_exposed_for, small,
 }
@@ -30,7 +30,7 @@ test "a trace goes the long way, ends on its counts, and is ready when plan says
   }
 
   with_file(telescope, () => {
-    rows = traced_rows("2")
+    rows = run_trace("2")
     expect rows[0].azimuth_count == 250 * 3600 and rows[0].elevation_count == 48 * 3600
     expect rows.all(row => -80 * 3600 <= row.azimuth_count <= 250 * 3600)
     expect rows[1916..].all(
@@ -44,7 +44,7 @@ test "a trace goes the long way, ends on its counts, and is ready when plan says
 
 test "--shaper traces one that lost" with scenarios {
   with_file(Telescope { ..small, pointings: [near] }, () => {
-    expect traced_rows("1 --shaper zv-1").last_where(row => row.error_arcsec > 2.0)?.tick == 913
+    expect run_trace("1 --shaper zv-1").last_where(row => row.error_arcsec > 2.0)?.tick == 913
   })
 }
 
@@ -182,7 +182,7 @@ test "a trace of the night goes by its best shaper, though plan's is another" wi
   with_file(second_exposed_for(1.0), () => {
     expect run_command("plan in.json").stdout.lines()[1].contains("ZVD-1")
     expect run_command("night in.json").stdout.lines()[5].starts_with("EI-1")
-    expect traced_rows("1 --night") == traced_rows("1 --night --shaper ei-1")
-    expect traced_rows("1 --night") != traced_rows("1 --night --shaper zvd-1")
+    expect run_trace("1 --night") == run_trace("1 --night --shaper ei-1")
+    expect run_trace("1 --night") != run_trace("1 --night --shaper zvd-1")
   })
 }
