@@ -259,6 +259,38 @@ test "a night that misses less beats one that ends sooner" with scenarios {
   expect_printed("night in.json", telescope, tables)
 }
 
+test "with a loose tolerance, no shaping is best, and the shapers lose time" with scenarios {
+  telescope = Telescope {
+    ..example,
+    tick_hz: 100,
+    tolerance_arcsec: 60.0,
+    frequency_error_percent: 0.0,
+    pointings: [
+      Star { name: "a", azimuth_deg: 181.0, elevation_deg: 60.0, exposure_s: 5.0 },
+      Star { name: "b", azimuth_deg: 181.0, elevation_deg: 61.0, exposure_s: 5.0 },
+    ],
+  }
+
+  tables = """
+    move  pointing  start s  open s  close s
+       1  a           0.000   1.890    6.890
+       2  b           6.890   9.560   14.560
+
+    shaper  missed  night s  saved s
+    none         0   14.560    0.000
+    ZV-1         0   14.810   -0.250
+    ZVD-1        0   15.060   -0.500
+    EI-1         0   15.060   -0.500
+    ZVDD-1       0   15.290   -0.730
+    ZV-2         0   14.890   -0.330
+    ZVD-2        0   15.220   -0.660
+    EI-2         0   15.220   -0.660
+    ZVDD-2       0   15.540   -0.980
+    """
+
+  expect_printed("night in.json", telescope, tables)
+}
+
 test "a night with no pointings ends at once, and the simplest shaper wins the tie" with scenarios {
   tables = """
     move  pointing  start s  open s  close s

@@ -45,6 +45,45 @@ test "--all lists the shapers that tied too" with scenarios {
   })
 }
 
+test "if no shaper is ready, the quietest is shown, and the next move still starts at rest"
+    with scenarios {
+  telescope = Telescope {
+    ..example,
+    tick_hz: 50,
+    tolerance_arcsec: 0.001,
+    frequency_error_percent: 0.0,
+    max_settle_s: 0.0,
+    pointings: [
+      Star { name: "shaky", azimuth_deg: 180.5, elevation_deg: 60.2, exposure_s: 3.0 },
+      Star { name: "stay", azimuth_deg: 180.5, elevation_deg: 60.2, exposure_s: 3.0 },
+    ],
+  }
+
+  table_text = """
+    move  pointing   azimuth     turn  elevation  shaper  command s  ready s
+       1  shaky     180.5000  +0.5000    60.2000  ZVDD-2      2.560        -  not ready: 0.013 arcsec left
+                                                  none        1.580        -  not ready: 25.708 arcsec left
+                                                  ZV-1        1.820        -  not ready: 0.341 arcsec left
+                                                  ZVD-1       2.060        -  not ready: 0.033 arcsec left
+                                                  EI-1        2.060        -  not ready: 0.033 arcsec left
+                                                  ZVDD-1      2.300        -  not ready: 0.029 arcsec left
+                                                  ZV-2        1.900        -  not ready: 0.290 arcsec left
+                                                  ZVD-2       2.240        -  not ready: 0.016 arcsec left
+                                                  EI-2        2.240        -  not ready: 0.016 arcsec left
+       2  stay      180.5000   0.0000    60.2000  none        0.000    0.000
+                                                  ZV-1        0.000    0.000
+                                                  ZVD-1       0.000    0.000
+                                                  EI-1        0.000    0.000
+                                                  ZVDD-1      0.000    0.000
+                                                  ZV-2        0.000    0.000
+                                                  ZVD-2       0.000    0.000
+                                                  EI-2        0.000    0.000
+                                                  ZVDD-2      0.000    0.000
+    """
+
+  expect_printed("plan in.json --all", telescope, table_text, exit_code: 1)
+}
+
 test "an angle that shows as zero has no sign" with scenarios {
   telescope = Telescope {
     ..example,
@@ -93,6 +132,58 @@ test "the example's dither and its long way round are planned at 100 Hz" with sc
     """
 
   expect_printed("plan in.json", telescope, table_text)
+}
+
+// The route.
+
+test "half a turn goes toward the middle, and a hair past a limit goes the long way"
+    with scenarios {
+  telescope = Telescope {
+    ..example,
+    tick_hz: 50,
+    frequency_error_percent: 0.0,
+    pointings: [
+      Star { name: "half", azimuth_deg: 0.0, elevation_deg: 60.0 },
+      Star { name: "half again", azimuth_deg: 180.0, elevation_deg: 60.0 },
+      Star { name: "limit", azimuth_deg: 270.0, elevation_deg: 89.5 },
+      Star { name: "hair past", azimuth_deg: 270.000000001, elevation_deg: 89.5 },
+    ],
+  }
+
+  table_text = """
+    move  pointing     azimuth       turn  elevation  shaper  command s  ready s
+       1  half          0.0000  -180.0000    60.0000  ZV-2       92.480   92.540
+       2  half again  180.0000  +180.0000    60.0000  ZV-2       92.480   92.540
+       3  limit       270.0000   +90.0000    89.5000  ZV-2       47.480   47.540
+       4  hair past   -90.0000  -360.0000    89.5000  ZV-2      182.480  182.540  long way, for the cables
+    """
+
+  expect_printed("plan in.json", telescope, table_text)
+}
+
+test "a pointing that neither axis can reach is blamed on the elevation" with scenarios {
+  telescope = Telescope {
+    ..example,
+    tick_hz: 100,
+    frequency_error_percent: 0.0,
+    azimuth: SampleAxis { ..example.azimuth, min_deg: 0.0, max_deg: 300.0 },
+    pointings: [
+      Star { name: "low", azimuth_deg: 190.0, elevation_deg: 14.9 },
+      Star { name: "gap", azimuth_deg: 330.0, elevation_deg: 61.0 },
+      Star { name: "both", azimuth_deg: 330.0, elevation_deg: 5.0 },
+      Star { name: "M31", azimuth_deg: 183.0, elevation_deg: 61.0, exposure_s: 10.0 },
+    ],
+  }
+
+  table_text = """
+    move  pointing   azimuth     turn  elevation  shaper  command s  ready s
+       1  low              -        -          -  -               -        -  past the elevation limits
+       2  gap              -        -          -  -               -        -  past the azimuth limits
+       3  both             -        -          -  -               -        -  past the elevation limits
+       4  M31       183.0000  +3.0000    61.0000  ZVD-1       4.130    4.050
+    """
+
+  expect_printed("plan in.json", telescope, table_text, exit_code: 1)
 }
 
 // The exit code.

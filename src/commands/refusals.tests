@@ -83,6 +83,22 @@ test "a trace names the azimuth's limits, or a move that's too long" with scenar
   })
 }
 
+test "a trace of the night is refused for a pointing that's out of reach" with scenarios {
+  telescope = Telescope {
+    ..example,
+    tick_hz: 100,
+    frequency_error_percent: 0.0,
+    pointings: [
+      Star { name: "a", azimuth_deg: 181.0, elevation_deg: 60.0, exposure_s: 5.0 },
+      Star { name: "low", azimuth_deg: 181.0, elevation_deg: 5.0, exposure_s: 5.0 },
+    ],
+  }
+
+  with_file(telescope, () => {
+    expect run_command("trace in.json 2 --night") == refusal("move 2 is past the elevation limits")
+  })
+}
+
 // A move that's too long.
 
 test "plan refuses a move that's too long with its exposure, and so does its trace" with scenarios {

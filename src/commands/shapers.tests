@@ -22,6 +22,62 @@ test "shapers lists each axis's delays and weights" with scenarios {
   })
 }
 
+test "a mode with no coupling and an axis with no modes add no copies" with scenarios {
+  telescope = Telescope {
+    ..example,
+    tick_hz: 200,
+    frequency_error_percent: 8.0,
+    azimuth: SampleAxis {
+      ..example.azimuth,
+      modes: [
+        SampleMode { frequency_hz: 1.2, damping_ratio: 0.01, coupling: 0.0 },
+        SampleMode { frequency_hz: 2.1, damping_ratio: 0.02, coupling: -0.7 },
+      ],
+    },
+    elevation: SampleAxis { ..example.elevation, modes: [] },
+  }
+
+  table_text = """
+    shaper  axis       delay ticks    weight
+    none    azimuth              0  1.000000
+    none    elevation            0  1.000000
+    ZV-1    azimuth              0  0.515706
+    ZV-1    azimuth             48  0.484294
+    ZV-1    elevation            0  1.000000
+    ZVD-1   azimuth              0  0.265953
+    ZVD-1   azimuth             48  0.499506
+    ZVD-1   azimuth             95  0.234541
+    ZVD-1   elevation            0  1.000000
+    EI-1    azimuth              0  0.268056
+    EI-1    azimuth             48  0.495548
+    EI-1    azimuth             95  0.236396
+    EI-1    elevation            0  1.000000
+    ZVDD-1  azimuth              0  0.137153
+    ZVDD-1  azimuth             48  0.386398
+    ZVDD-1  azimuth             95  0.362862
+    ZVDD-1  azimuth            143  0.113587
+    ZVDD-1  elevation            0  1.000000
+    ZV-2    azimuth              0  0.515706
+    ZV-2    azimuth             48  0.484294
+    ZV-2    elevation            0  1.000000
+    ZVD-2   azimuth              0  0.265953
+    ZVD-2   azimuth             48  0.499506
+    ZVD-2   azimuth             95  0.234541
+    ZVD-2   elevation            0  1.000000
+    EI-2    azimuth              0  0.268056
+    EI-2    azimuth             48  0.495548
+    EI-2    azimuth             95  0.236396
+    EI-2    elevation            0  1.000000
+    ZVDD-2  azimuth              0  0.137153
+    ZVDD-2  azimuth             48  0.386398
+    ZVDD-2  azimuth             95  0.362862
+    ZVDD-2  azimuth            143  0.113587
+    ZVDD-2  elevation            0  1.000000
+    """
+
+  expect_printed("shapers in.json", telescope, table_text)
+}
+
 test "shapers prints each weight as a fraction that isn't reduced" with scenarios {
   telescope = Telescope {
     ..example,

@@ -21,6 +21,18 @@ const ten_hertz = Telescope {
   elevation: SampleAxis { ..example.elevation, counts_per_turn: 1_296_000, modes: [] },
 }
 
+// The same, with a tighter tolerance, and an elevation that rings too and counts half arcseconds.
+const both_ringing = Telescope {
+  ..ten_hertz,
+  tolerance_arcsec: 2.0,
+  elevation: SampleAxis {
+    ..ten_hertz.elevation,
+    counts_per_turn: 2_592_000,
+    ramp_s: 0.0,
+    modes: [SampleMode { frequency_hz: 2.0, damping_ratio: 0.03, coupling: 0.5 }],
+  },
+}
+
 // From rest.
 
 test "a trace goes the long way, ends on its counts, and is ready when plan says" with scenarios {
@@ -92,6 +104,56 @@ test "a trace runs to the exposure's close" with scenarios {
     """
 
   expect_printed("trace in.json 1", telescope, rows)
+}
+
+// The second move is too long, which doesn't matter to this one.
+test "a trace that's never ready is exposed from the deadline" with scenarios {
+  telescope = Telescope {
+    ..both_ringing,
+    pointings: [
+      Star { name: "B", azimuth_deg: 180.02, elevation_deg: 59.99, exposure_s: 1.5 },
+      Star { name: "deep", azimuth_deg: 180.0, elevation_deg: 60.0, exposure_s: 499_999.0 },
+    ],
+  }
+
+  rows = """
+    tick,azimuth_count,elevation_count,error_arcsec
+    0,648000,432000,80.498447
+    1,648036,431964,63.768860
+    2,648072,431928,36.060447
+    3,648072,431928,15.773257
+    4,648072,431928,17.855619
+    5,648072,431928,34.849228
+    6,648072,431928,41.879770
+    7,648072,431928,30.905372
+    8,648072,431928,13.403035
+    9,648072,431928,15.015083
+    10,648072,431928,29.692870
+    11,648072,431928,35.717556
+    12,648072,431928,26.486949
+    13,648072,431928,11.399791
+    14,648072,431928,12.627024
+    15,648072,431928,25.299616
+    16,648072,431928,30.465471
+    17,648072,431928,22.699946
+    18,648072,431928,9.704859
+    19,648072,431928,10.619197
+    20,648072,431928,21.556463
+    21,648072,431928,25.988415
+    22,648072,431928,19.454157
+    23,648072,431928,8.269236
+    24,648072,431928,8.930931
+    25,648072,431928,18.367163
+    26,648072,431928,22.171474
+    27,648072,431928,16.672264
+    28,648072,431928,7.051956
+    29,648072,431928,7.511264
+    30,648072,431928,15.649731
+    31,648072,431928,18.916882
+    32,648072,431928,14.287990
+    """
+
+  expect_printed("trace in.json 1 --shaper NONE", telescope, rows)
 }
 
 test "a trace goes by steps that don't divide a million" with scenarios {
@@ -176,6 +238,41 @@ test "a trace of the night runs from the move's start until the telescope is fre
     """
 
   expect_printed("trace in.json 2 --night", telescope, rows)
+}
+
+test "ringing carries over a miss, and past a pointing that's out of reach" with scenarios {
+  telescope = Telescope {
+    ..both_ringing,
+    pointings: [
+      Star { name: "B", azimuth_deg: 180.02, elevation_deg: 59.99, exposure_s: 1.5 },
+      Star { name: "low", azimuth_deg: 180.0, elevation_deg: 5.0, exposure_s: 9.0 },
+      Star { name: "A", azimuth_deg: 180.0, elevation_deg: 60.0, exposure_s: 1.5 },
+    ],
+  }
+
+  rows = """
+    tick,azimuth_count,elevation_count,error_arcsec
+    0,648072,431928,100.414973
+    1,648036,431964,73.215158
+    2,648000,432000,28.451224
+    3,648000,432000,15.620518
+    4,648000,432000,43.269320
+    5,648000,432000,54.039833
+    6,648000,432000,49.732849
+    7,648000,432000,24.415805
+    8,648000,432000,12.947680
+    9,648000,432000,36.703616
+    10,648000,432000,46.153493
+    11,648000,432000,42.442075
+    12,648000,432000,20.955885
+    13,648000,432000,10.730162
+    14,648000,432000,31.138300
+    15,648000,432000,39.417667
+    16,648000,432000,36.226915
+    17,648000,432000,17.988744
+    """
+
+  expect_printed("trace in.json 3 --night --shaper none", telescope, rows)
 }
 
 test "a trace of the night goes by its best shaper, though plan's is another" with scenarios {
