@@ -1,36 +1,20 @@
 #!/bin/sh
 # Runs each command of the built program, $PROGRAM, on the largest moves that it accepts.
 set -eu
+. "$(dirname "$0")/helpers"
 
 # Prints a telescope with the widest travel, the finest encoder, and two modes on each axis.
 # Its one move ends on a limit of each axis. The elevation crosses its whole travel at a speed of $1.
-telescope() {
-  cat <<END
-{
-  "tick_hz": 1000, "tolerance_arcsec": 0.1,
-  "azimuth": {
-    "counts_per_turn": 68719476736, "min_deg": -7200, "max_deg": 7200, "start_deg": 7021,
-    "max_speed_deg_s": 2, "max_acceleration_deg_s2": 1, "modes": [$modes]
-  },
-  "elevation": {
-    "counts_per_turn": 68719476736, "min_deg": -7200, "max_deg": 7200, "start_deg": 7200,
-    "max_speed_deg_s": $1, "max_acceleration_deg_s2": 1, "modes": [$modes]
-  },
-  "pointings": [{"name": "far", "azimuth_deg": 0, "elevation_deg": -7200}]
-}
-END
-}
-
-modes='{"frequency_hz": 2.1, "damping_ratio": 0.02},
-  {"frequency_hz": 5.6, "damping_ratio": 0.015, "coupling": 0.2}'
-
-fail() {
-  echo "$1"
-  exit 1
+widest() {
+  modes="$(mode 2.1 0.02 1), $(mode 5.6 0.015 0.2)"
+  telescope counts_per_turn=68719476736 azimuth_modes="$modes" elevation_modes="$modes" \
+    azimuth_min_deg=-7200 azimuth_max_deg=7200 azimuth_start_deg=7021 \
+    elevation_min_deg=-7200 elevation_max_deg=7200 elevation_start_deg=7200 \
+    elevation_speed="$1" elevation_acceleration=1 pointings="$(pointing far 0 -7200)"
 }
 
 # 14,400 degrees at this speed takes just under 5,000,000 ticks to simulate.
-telescope 2.901 > largest.json
+widest 2.901 > largest.json
 
 "$PROGRAM" shapers largest.json > shapers
 awk 'NR > 1 { sum[$1 " " $2] += int($4 * 1000000 + 0.5) }
@@ -60,7 +44,5 @@ ready_tick=$(awk 'NR == 2 { printf "%.0f", $8 * 1000 }' plan)
 [ "$(awk 'NR == 2 { printf "%.0f", $4 * 1000 }' night)" = "$ready_tick" ] ||
   fail "expected the night to open at tick $ready_tick, but got: $(cat night)"
 
-code=0
-telescope 2.9 | "$PROGRAM" plan - 2> err || code=$?
-[ "$code" = 2 ] && grep -qF 'move 1 needs more than 5,000,000 ticks' err ||
-  fail "expected a slower move to be refused, but got exit code $code: $(cat err)"
+widest 2.9 | expect_exit 2 plan -
+expect_text err 'move 1 needs more than 5,000,000 ticks'

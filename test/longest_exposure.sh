@@ -6,24 +6,8 @@ set -eu
 # Prints a night that nods there and back, with a deadline of 31,113 ticks. The first exposure is the
 # rest of 5,000,000 ticks, and the second lasts $1 seconds.
 nod() {
-  cat <<END
-{
-  "tick_hz": 1000, "tolerance_arcsec": 0.1,
-  "azimuth": {
-    "counts_per_turn": 268435456, "min_deg": -270, "max_deg": 270, "start_deg": 204.6,
-    "max_speed_deg_s": 2, "max_acceleration_deg_s2": 1,
-    "modes": [{"frequency_hz": 2.1, "damping_ratio": 0.02, "coupling": 0.7}]
-  },
-  "elevation": {
-    "counts_per_turn": 268435456, "min_deg": 15, "max_deg": 89.5, "start_deg": 60,
-    "max_speed_deg_s": 1, "max_acceleration_deg_s2": 0.5, "modes": []
-  },
-  "pointings": [
-    {"name": "nod", "azimuth_deg": 204.61, "elevation_deg": 60, "exposure_s": 4968.887},
-    {"name": "back", "azimuth_deg": 204.6, "elevation_deg": 60, "exposure_s": $1}
-  ]
-}
-END
+  telescope azimuth_start_deg=204.6 azimuth_modes="$(mode 2.1 0.02 0.7)" elevation_modes= \
+    pointings="$(pointing nod 204.61 60 4968.887), $(pointing back 204.6 60 "$1")"
 }
 
 # Reads a trace of the longest exposure, which opens at tick $1.
@@ -49,8 +33,6 @@ ready=$(awk 'NR == 3 { printf "%.0f", $8 * 1000 }' plan)
 
 nod 4968.888 > longer.json
 for command in 'night longer.json' 'plan longer.json' 'trace longer.json 2'; do
-  code=0
-  "$PROGRAM" $command 2> err || code=$?
-  [ "$code" = 2 ] && grep -qF 'move 2 needs more than 5,000,000 ticks' err ||
-    fail "expected $command to be refused, but got exit code $code: $(cat err)"
+  expect_exit 2 $command
+  expect_text err 'move 2 needs more than 5,000,000 ticks'
 done

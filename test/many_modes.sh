@@ -11,20 +11,20 @@ expect_many_copies() {
 
 # Each run is compared with one that's as long, and has few copies. It takes tens of times longer
 # if every copy is visited at every tick.
-many_modes 288.9 61.4 "$ten_modes" 0 > long.json
+many_modes "$ten_modes" "$far_star" frequency_error_percent=0 > long.json
 expect_many_copies long.json ZVDD-10
 within "$(thrice_the_time_of trace long.json 1 --shaper none)" trace long.json 1 --shaper ZVDD-10
 expect_long_trace
 
 # Modes at the same frequency share their delays.
-many_modes 252 40 '1.2 1.2 1.2 1.2 1.2 1.2 1.2 1.2' 0 > alike.json
-many_modes 252 40 "$eight_slow_modes" 0 > slow.json
+many_modes '1.2 1.2 1.2 1.2 1.2 1.2 1.2 1.2' "$near_star" frequency_error_percent=0 > alike.json
+many_modes "$eight_slow_modes" "$near_star" frequency_error_percent=0 > slow.json
 expect_many_copies slow.json ZVDD-8
 within "$(thrice_the_time_of plan alike.json --all)" plan slow.json --all
 expect_33_shapers
 
 # Rounding them to steps is quick too, and each of the 41 shapers on each axis still makes one move.
-sed 's/"tick_hz"/"weight_steps": 999983, &/' long.json > steps.json
+many_modes "$ten_modes" "$far_star" frequency_error_percent=0 weight_steps=999983 > steps.json
 within "$(thrice_the_time_of shapers long.json)" shapers steps.json
 awk -F '[ /]+' 'NR > 1 { sum[$1 " " $2] += $4 }
   END { for (key in sum) { count++; if (sum[key] != 999983) exit 1 } exit count != 82 }' out ||

@@ -1,52 +1,37 @@
 #!/bin/sh
 # Tests the output and exit codes of the built program, $PROGRAM. It runs in an empty folder.
 set -eu
-
-# Runs a command, saves what it prints in the files out and err, and checks its exit code.
-expect_exit() {
-  expected_code=$1
-  shift
-  code=0
-  "$@" > out 2> err || code=$?
-  if [ "$code" != "$expected_code" ]; then
-    echo "$*: expected exit code $expected_code, but got $code: $(cat err)"
-    exit 1
-  fi
-}
-
-expect_text() {
-  grep -qF -- "$2" "$1" || { echo "expected '$2' in $1, but got: $(cat "$1")"; exit 1; }
-}
+. "$(dirname "$0")/helpers"
 
 # README.md shows all of the file $2, between the command $1 and the next paragraph.
 expect_shown() {
   awk -v command="    \$ tmp/main $1" '
     /^[^ ]/ { shown = 0 } shown { print substr($0, 5) } $0 == command { shown = 1 }
   ' "$top/README.md" > shown
-  [ "$(cat shown)" = "$(cat "$2")" ] || { echo "README.md doesn't show $1 as: $(cat "$2")"; exit 1; }
+  [ "$(cat shown)" = "$(cat "$2")" ] || fail "README.md doesn't show $1 as: $(cat "$2")"
 }
 
 top=$(dirname "$0")/..
 example=$top/examples/night.json
 
-expect_exit 0 "$PROGRAM" plan "$example"
+expect_exit 0 plan "$example"
 expect_text out '4  Vega           -71.1000  -322.4000    61.4000  EI-1      163.875  163.798  long way'
 
-expect_exit 0 "$PROGRAM" night "$example"
+expect_exit 0 night "$example"
 expect_shown 'night examples/night.json' out
 
-expect_exit 0 "$PROGRAM" shapers "$top/examples/steps.json"
+expect_exit 0 shapers "$top/examples/steps.json"
 head -n 7 out > first_rows
 expect_shown 'shapers examples/steps.json | head -n 7' first_rows
 
-expect_exit 0 "$PROGRAM" plan "$top/examples/steps.json"
+expect_exit 0 plan "$top/examples/steps.json"
 expect_shown 'plan examples/steps.json' out
 
-expect_exit 0 "$PROGRAM" plan "$top/examples/steps.json" --all
+expect_exit 0 plan "$top/examples/steps.json" --all
 expect_text out 'EI-1        0.875    1.984'
 
-expect_exit 2 "$PROGRAM" plan missing
+expect_exit 2 plan missing
 expect_text err 'no such file or folder'
 
-expect_exit 0 "$PROGRAM" --help
+expect_exit 0 --help
 expect_text out usage
