@@ -11,9 +11,9 @@ README.md explains the words that are used here.
 5. No move asks an axis for more than its speed or acceleration limit, apart from rounding each
    position to a whole count. That adds less than 1 count a tick to the speed, and less than 2 counts
    a tick squared to the acceleration.
-6. From a ready time or an exposure's opening, no frequencies in the band take the image more than 2%
-   over the tolerance, at any tick up to the close or the move's last tick, whichever is later. A
-   night counts every earlier move, and holds to this until the next move starts.
+6. No frequencies in the band take the image more than 2% over the tolerance, at any tick from a ready
+   time to the exposure's close. In a plan, that holds to the move's last tick too, and in a night it
+   counts every earlier move.
 7. No ready time or opening is later than the worst frequencies in the band need. A shaper is not
    ready, or an exposure is missed, if no one tick by the deadline suits every mix of frequencies,
    even if each mix has one of its own, and only then.
@@ -42,8 +42,6 @@ README.md explains the words that are used here.
 ### Simulating
 - The error is measured at the axes, as `hypot(azimuth error, elevation error)`, with no
   `cos(elevation)` factor.
-- It's measured from the target count, and not from the pointing. With 65,536 counts a turn, a
-  9 arcsec dither can move nothing and be ready at once.
 - All of a move's shapers share one deadline, which a slow mode stretches however faint it is.
 - `plan` and `trace` watch a shaper to the move's last tick or to the exposure's close, inclusive,
   whichever is later. If it isn't ready, the exposure is taken to open at the deadline. "Arcsec left"

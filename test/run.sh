@@ -16,6 +16,7 @@ example=$top/examples/night.json
 
 expect_exit 0 plan "$example"
 expect_text out '4  Vega           -71.1000  -322.4000    61.4000  EI-1      163.875  163.798  long way'
+expect_shown 'plan examples/night.json' out
 
 expect_exit 0 night "$example"
 expect_shown 'night examples/night.json' out
