@@ -196,8 +196,9 @@ so what they say about being ready is proved of the simulation, and not of the t
   acceleration limit, it's by less than 2 counts a tick squared.
 - A shaper's delays are whole ticks, and its weights add up to exactly one move. `weight_steps`
   changes each weight by less than a step. `plan`, `night` and `trace` all run the same shapers.
-- A move is ready, or an exposure opens, at the first tick that the rule above allows. It's not
-  ready, or is missed, only if there's no such tick by the deadline.
+- A move is ready, or an exposure opens, at the first tick from which the error stays within
+  tolerance, both to the close and to the move's last tick. It's not ready, or is missed, only if
+  there's no such tick by the deadline.
 - Every kind of shaper is tried for every number of modes. None is ready sooner than a plan's best,
   and none has a better night than a night's best.
 - A night has `plan`'s commands, and each move starts as soon as the telescope is free.
